@@ -1,0 +1,50 @@
+// Places on the village's grid. Columns A to I run downwind, and rows 1 to 9 run downhill.
+import json { Json }
+
+pub const side = 9
+pub const plot_count = side * side
+
+pub type Coordinate = Int where 0 <= it < side
+pub data Spot { column: Coordinate, row: Coordinate }
+pub Spot is Json
+
+pub const all_spots: List<Spot> = Area { from: at("A1"), to: at("I9") }.spots()
+
+// Reads a name such as "C4". It's for names in the source, so a bad one is a bug.
+pub fn at(name: Str) -> Spot { Spot { column: Int(name[0] - 'A'), row: Int(name[1] - '1') } }
+
+pub fn Spot.letter(self) -> Text { "{Char(u8(@column) + 'A')}" }
+
+pub fn Spot.name(self) -> Text { "{@letter()}{@row + 1}" }
+
+pub fn Spot.index(self) -> Int { @row * side + @column }
+
+// Returns none past the edge of the village.
+pub fn Spot.shifted(self, columns: Int, rows: Int) -> Spot? {
+  Spot { column: try Coordinate.of(@column + columns), row: try Coordinate.of(@row + rows) }
+}
+
+const steps_around = [(-1, -1), (0, -1), (1, -1), (-1, 0), (1, 0), (-1, 1), (0, 1), (1, 1)]
+
+// The plots that touch this one, by a side or a corner.
+pub fn Spot.neighbors(self) -> List<Spot> {
+  steps_around.filter_map(((columns, rows)) => @shifted(columns, rows))
+}
+
+// A rectangle of plots, which includes both of its corners.
+pub data Area { from: Spot, to: Spot }
+
+pub fn area(from: Str, to: Str) -> Area { Area { from: at(from), to: at(to) } }
+
+pub fn Area.spots(self) -> List<Spot> {
+  var spots = List<Spot>()
+  for row in @from.row..=@to.row {
+    for column in @from.column..=@to.column { spots.push(Spot { column, row }) }
+  }
+
+  spots
+}
+
+pub fn Area.name(self) -> Text {
+  if @from == @to { @from.name() } else { "{@from.name()}–{@to.name()}" }
+}
