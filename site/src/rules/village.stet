@@ -15,6 +15,8 @@ pub data Plot { ground: Ground = :meadow, water: Water = :dry, cover: Cover = :b
 
 pub fn Plot.is_channel(self) -> Bool { @ground is :bed | :ditch }
 
+pub fn Plot.is_open_meadow(self) -> Bool { @ground == :meadow and @cover == :bare }
+
 // The year is counted from the gardener's own, so the present is year 100.
 pub data Village { plots: List<Plot>, year: Int = 0 }
 
