@@ -1,4 +1,5 @@
 // The kinds of tree, and how tall they grow. Heights are in decimeters, and ages in years.
+import json { Json }
 
 pub type Soil = dry | damp | either
 
@@ -8,6 +9,8 @@ pub table Species | growth: Int | full_height: Int | pruned_height: Int | soil: 
   willow          | 4           | 140              | 60                 | :damp
   apple           | 3           | 80               | 60                 | :either
 }
+
+pub Species is Json
 
 // No pruned tree gets this tall, and nor does any apple tree.
 const shading_height = 120
