@@ -1,0 +1,55 @@
+// The things that people ask for, and what it takes for each of them to really be there.
+import ./spot { Spot }
+import ./tree { Species }
+import ./village { Village }
+
+pub table Need   | title: Str {
+  shade          | "Shade"
+  climbing_tree  | "A tree to climb"
+  tall_oak       | "A tall oak"
+  apples         | "Apples"
+  blossom        | "Apple blossom"
+  weeping_willow | "A weeping willow"
+  withies        | "Willow rods"
+  dead_tree      | "A dead tree"
+  log_bridge     | "A log across the brook"
+  pond           | "A pond"
+  current        | "Running water"
+  warm_stone     | "A stone in the sun"
+  mossy_stone    | "A mossy stone"
+}
+
+const grown_age = 25
+
+pub fn Need.is_at(self, village: Village, spot: Spot) -> Bool {
+  plot = village.plot(spot)
+  is_shaded = village.shaded_from(spot) is not none
+  has_field_stone = plot.cover == :stone and plot.ground == :meadow
+  match self {
+    :shade => is_shaded
+    :climbing_tree => has_grown(village, spot, :oak, is_pruned: true)
+    :tall_oak => has_grown(village, spot, :oak)
+    :apples => has_grown(village, spot, :apple, is_pruned: true)
+    :blossom => has_grown(village, spot, :apple)
+    :withies => has_grown(village, spot, :willow, is_pruned: true)
+    :weeping_willow => has_grown(village, spot, :willow)
+    :dead_tree => plot.cover is :dead_tree(_, _)
+    :log_bridge => plot.water == :running and is_spanned(village, spot)
+    :pond => plot.water == :still
+    :current => plot.water == :running
+    :warm_stone => has_field_stone and not is_shaded
+    :mossy_stone => has_field_stone and is_shaded
+  }
+}
+
+fn has_grown(village: Village, spot: Spot, species: Species, is_pruned: Bool = false) -> Bool {
+  tree = village.tree(spot) else return false
+  tree.species == species and tree.is_pruned == is_pruned and tree.age >= grown_age
+}
+
+// A log is no bridge if its far end lies in the water.
+fn is_spanned(village: Village, spot: Spot) -> Bool {
+  near_bank = spot.shifted(-1, 0) else return false
+  far_bank = spot.shifted(1, 0) else return false
+  village.plot(near_bank).cover is :log(_) and village.plot(far_bank).water == :dry
+}
