@@ -24,6 +24,7 @@ pub type Refusal =
   | no_ditch
   | brook_bed
   | no_stone
+  | too_dark
 
 // Where the gardener stands when it's done.
 pub fn Action.spot(self) -> Spot {

@@ -1,0 +1,56 @@
+// All that a game consists of: what the gardener has done, and what time it is.
+import json { Json }
+import ./action { Action, Refusal }
+import ./clock { Day, Time, day_of, hour }
+import ./replay { past_after }
+
+pub data Deed { action: Action, at: Time }
+pub Deed is Json
+
+pub fn actions_of(deeds: [Deed]) -> List<Action> { deeds.map(deed => deed.action) }
+
+pub type Week { pub readonly deeds: List<Deed>, pub readonly now: Time }
+  claim every deed in @deeds { deed.at < @now }
+  claim every i in 1..@deeds.size { @deeds[i - 1].at < @deeds[i].at }
+
+pub Week is Json
+
+pub fn Week.new() -> Week { Week { deeds: [], now: Day.monday.dawn() } }
+
+pub fn Week.day(self) -> Day { day_of(@now) }
+
+pub fn Week.is_evening(self) -> Bool { @now == @day().dusk() }
+
+// Adds a deed, which takes an hour or what's left of the day. If it can't be done, returns why.
+pub fn Week.act(edit self, action: Action) -> Refusal? {
+  claim if result is none { @deeds == old @deeds + [Deed { action, at: old @now }] }
+  claim if result is not none { identical(self, old self) }
+
+  if @is_evening() { return :too_dark }
+  if action.refusal(past_after(actions_of(@deeds))) is some(refusal) { return refusal }
+  deed = Deed { action, at: @now }
+  @wait_until(@now + hour)
+  @deeds.push(deed)
+  none
+}
+
+// The clock stops at dusk, so that no evening goes by unread.
+pub fn Week.wait_until(edit self, time: Int) {
+  claim @deeds == old @deeds and @now >= old @now
+
+  if time > @now { @now = min(time, @day().dusk()) }
+}
+
+// Goes from an evening to the next morning, if there is one.
+pub fn Week.sleep(edit self) {
+  claim @deeds == old @deeds and @now >= old @now
+
+  if @is_evening() and @day().next() is some(tomorrow) { @now = tomorrow.dawn() }
+}
+
+// Goes back to this morning, and forgets the deeds done since.
+pub fn Week.relive_day(edit self) {
+  morning = @day().dawn()
+  @deeds.truncate(@deeds.find_where(deed => deed.at >= morning) else @deeds.size)
+  @now = morning
+}
