@@ -1,0 +1,2 @@
+.diorama { position: relative; display: block; width: 100%; user-select: none }
+.scenery { pointer-events: none }

@@ -1,0 +1,43 @@
+// One picture of the village, in whichever year it's given.
+import ../rules/spot { Spot, all_spots }
+import ../rules/village { Village }
+import ../rules/need { Need }
+import ./buildings { Building }
+import ./land { Land }
+import ./plants { DeadTree, FallenLog, LivingTree, Stone }
+import ./projection { picture_height, picture_width, standing_on }
+
+// Nearer things are drawn later, so that they cover what's behind them.
+const back_to_front: List<Spot> = all_spots.sorted_by(spot => spot.column + spot.row)
+
+// The children are drawn over the village.
+pub view Diorama(village: Village, children: view(), ...svg) {
+  <svg class="diorama" viewBox="0 0 {picture_width} {picture_height}" ...>
+    <g class="scenery" aria-hidden="true">
+      <Land village={village}/>
+      for spot in back_to_front key spot.index() {
+        <g transform={standing_on(spot)} data-spot={spot.name()}>
+          <Occupant village={village} spot={spot}/>
+        </g>
+      }
+    </g>
+    children()
+  </svg>
+}
+
+view Occupant(village: Village, spot: Spot) {
+  plot = village.plot(spot)
+
+  if plot.ground is :built(landmark) {
+    has_current = spot.shifted(1, 0) is some(race) and Need.current.is_at(village, race)
+    <Building landmark={landmark} year={village.year} is_wheel_turning={has_current}/>
+  }
+
+  match plot.cover {
+    :bare => {}
+    :stone => <Stone is_mossy={village.year > 0 and Need.mossy_stone.is_at(village, spot)}/>
+    :tree(tree) => <LivingTree tree={tree}/>
+    :dead_tree(height, _) => <DeadTree height={height}/>
+    :log(_) => <FallenLog/>
+  }
+}
