@@ -1,16 +1,21 @@
-import ./rules/replay { past_after, present_after }
+import ./panels/masthead { Masthead }
+import ./rules/growth { century }
 import ./scene/diorama { Diorama }
+import ./scene/sky { Sky }
+import ./state/game
 
 view Page() {
   <main class="light">
-    <h1>"Gardener of Two Centuries"</h1>
+    <Masthead/>
     <div class="pair">
-      <Diorama id="past" role="img" aria-label="The village in 1927" village={past_after([])}>
-        <g/>
-      </Diorama>
-      <Diorama id="present" role="img" aria-label="The village in 2027" village={present_after([])}>
-        <g/>
-      </Diorama>
+      <Sky id="past" year={0} now={game.now} caption="where you garden">
+        <Diorama role="img" aria-label="The village in 1927" village={game.past}><g/></Diorama>
+      </Sky>
+      <Sky id="present" year={century} now={game.now} caption="where they ask">
+        <Diorama role="img" aria-label="The village in 2027" village={game.history.present()}>
+          <g/>
+        </Diorama>
+      </Sky>
     </div>
   </main>
 }

@@ -23,6 +23,11 @@ pub fn Day.next(self) -> Day? { Day.all.get(Int(self) + 1) }
 
 pub fn day_of(time: Time) -> Day { Day.all[time / day_length] }
 
+// How much of the day has gone, from 0 at dawn to 1 at dusk.
+pub fn daylight_spent(time: Time) -> F64 { F64(time % day_length - dawn) / F64(dusk - dawn) }
+
+pub fn calendar_year(years_on: Int) -> Int { 1927 + years_on }
+
 pub fn clock_text(time: Time) -> Text {
   "{(time % day_length / hour).zero_pad(2)}:{(time % hour).zero_pad(2)}"
 }
