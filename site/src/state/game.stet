@@ -1,5 +1,6 @@
 // The game in progress. Only the week is stored, and everything else is worked out from it.
 import storage
+import ../rules/action { Action, Refusal }
 import ../rules/history { History }
 import ../rules/replay { past_after }
 import ../rules/week { Week, actions_of }
@@ -21,6 +22,8 @@ pub live next_caller =
 pub var is_paused = false
 
 pub fn toggle_pause() { @is_paused = not @is_paused }
+
+pub fn act(action: Action) -> Refusal? { @saved.change(it => it.act(action)) }
 
 pub fn rest() {
   until = @next_caller else @week.day().dusk()

@@ -1,0 +1,14 @@
+// Steps that the page tests share.
+import test_tabs { BrowserTab, css }
+
+pub fn garden(tab: BrowserTab, tool: Str, plots: [Str]) {
+  tab.click(tool)
+  for plot in plots { tab.click(css("#plot-{plot}")) }
+}
+
+pub fn read(tab: BrowserTab, selector: Str) -> List<Text> { tab.texts(css(selector)) }
+
+// Whether one of the two pictures has something of this class on a plot.
+pub fn shows(tab: BrowserTab, picture: Str, plot: Str, class: Str) -> Bool {
+  tab.count(css("#{picture} [data-spot={plot}] .{class}")) > 0
+}

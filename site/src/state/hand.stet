@@ -1,0 +1,86 @@
+// What the gardener is holding, and which plot they're looking at.
+import ../rules/action { Action, Refusal }
+import ../rules/spot { Spot }
+import ../words/tools { Tool }
+import ./game
+
+pub var tool = Tool.acorn
+pub var cursor: Spot? = none
+pub var refusal: Refusal? = none
+var lifted: Spot? = none
+var tapped: Spot? = none
+
+// A stone only moves when it's set down, so one that's still in the air at dusk stays where it was.
+pub live carried: Spot? = match @lifted {
+  some(spot) if game.past.plot(spot).cover == :stone and not game.week.is_evening() => spot
+  else => none
+}
+
+task empty_hands {
+  restart on game.week.is_evening()
+
+  put_back()
+}
+
+pub fn put_back() {
+  @lifted = none
+  @tapped = none
+  @refusal = none
+}
+
+pub fn choose(chosen: Tool) {
+  @tool = chosen
+  put_back()
+}
+
+pub fn point_at(spot: Spot?) {
+  if spot is not none and spot != @cursor { @refusal = none }
+  @cursor = spot
+}
+
+// A finger can't hover, and the plots are small, so the first tap only points.
+pub fn tap(spot: Spot) {
+  point_at(spot)
+  if @tapped == spot {
+    @tapped = none
+    use_on(spot)
+  } else {
+    @tapped = spot
+  }
+}
+
+pub live awaits_second_tap = @tapped is not none and @tapped == @cursor
+
+pub fn use_on(spot: Spot) {
+  if @carried == spot {
+    put_back()
+  } else if action_on(spot) is some(action) {
+    @refusal = game.act(action)
+    if @refusal is none { @lifted = none }
+  } else {
+    lift(spot)
+  }
+}
+
+fn lift(spot: Spot) {
+  put_back()
+  if game.week.is_evening() {
+    @refusal = :too_dark
+  } else if game.past.plot(spot).cover != :stone {
+    @refusal = :no_stone
+  } else {
+    @lifted = spot
+  }
+}
+
+// Returns none if a stone has to be lifted first.
+fn action_on(spot: Spot) -> Action? {
+  match @tool {
+    :acorn | :poplar | :willow | :apple => :plant(try @tool.sows, spot)
+    :prune => :prune(spot)
+    :fell => :fell(spot)
+    :dig => :dig(spot)
+    :fill => :fill(spot)
+    :stone => :move_stone(try @carried, spot)
+  }
+}

@@ -1,0 +1,25 @@
+import ../rules/tree { Species }
+
+pub table Tool | title: Str | sows: Species? {
+  acorn        | "Acorn"    | :oak
+  poplar       | "Poplar"   | :poplar
+  willow       | "Willow"   | :willow
+  apple        | "Apple"    | :apple
+  prune        | "Prune"    | none
+  fell         | "Fell"     | none
+  dig          | "Dig"      | none
+  fill         | "Fill"     | none
+  stone        | "Stone"    | none
+}
+
+pub table advice(tool: Tool) -> Str {
+  :acorn  => "An oak shades the eight plots round it, and seeds another two plots downhill. It rots beside water."
+  :poplar => "A poplar shoots up and starves its neighbors of light. At 80 it falls across two plots, downwind."
+  :willow => "A willow must have water beside it. It shades the eight plots round it."
+  :apple  => "An apple tree stays small, and dies in any shade. It blossoms if left alone, and fruits if pruned."
+  :prune  => "A pruned tree stays low for life. It casts no shade, drops no acorns and never falls."
+  :fell   => "Take out a tree or a sapling, and with it all that it would have become."
+  :dig    => "Water fills any ditch that it can reach, sideways or downhill. A dead end becomes a pond."
+  :fill   => "Turn a ditch back into grass."
+  :stone  => "Lift a stone, then set it down. It dams a channel, and nothing sprouts under it."
+}
