@@ -1,3 +1,5 @@
+import widgets/tooltips
+import ./panels/board { Board }
 import ./panels/masthead { Masthead }
 import ./panels/past { Past }
 import ./panels/toolshed { Toolshed }
@@ -12,11 +14,18 @@ view Page() {
     <div class="pair">
       <Past/>
       <Sky id="present" year={century} now={game.now} caption="where they ask">
-        <Diorama role="img" aria-label="The village in 2027" village={game.history.present()}>
+        <Diorama
+          role="img"
+          aria-label="The village in 2027"
+          village={game.history.present()}
+          requests={game.requests}
+        >
           <g/>
         </Diorama>
       </Sky>
       <Toolshed/>
+      <Board/>
     </div>
+    <tooltips.Tooltips/>
   </main>
 }

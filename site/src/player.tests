@@ -1,5 +1,5 @@
 // Steps that the page tests share.
-import test_tabs { BrowserTab, css }
+import test_tabs { BrowserTab, css, open_tab, wait }
 
 pub fn garden(tab: BrowserTab, tool: Str, plots: [Str]) {
   tab.click(tool)
@@ -11,4 +11,17 @@ pub fn read(tab: BrowserTab, selector: Str) -> List<Text> { tab.texts(css(select
 // Whether one of the two pictures has something of this class on a plot.
 pub fn shows(tab: BrowserTab, picture: Str, plot: Str, class: Str) -> Bool {
   tab.count(css("#{picture} [data-spot={plot}] .{class}")) > 0
+}
+
+// Gardens, and then gives the consequences time to reach the present.
+pub fn garden_and_watch(tab: BrowserTab, tool: Str, plots: [Str]) {
+  garden(tab, tool, plots)
+  wait(5s)
+}
+
+// With the clocks stopped, only deeds and rests take time.
+pub fn open_paused() -> BrowserTab {
+  tab = open_tab("/")
+  tab.click("Pause")
+  tab
 }

@@ -14,7 +14,12 @@ import ../words/tools { Tool }
 
 pub view Past() {
   <Sky id="past" year={0} now={game.now} caption="where you garden">
-    <Diorama role="group" aria-label="The village in 1927" village={game.past}>
+    <Diorama
+      role="group"
+      aria-label="The village in 1927"
+      village={game.past}
+      requests={game.requests}
+    >
       if hand.carried is some(spot) {
         <g transform={ground_plane}><Square spot={spot} class="cursor"/></g>
       }

@@ -1,6 +1,6 @@
-// The list that's read out each evening.
+// The lists that the page shows: the one that's read out each evening, and the requests so far.
 import ./clock { Day, Time, day_of }
-import ./history { Effect, History }
+import ./history { Effect, History, Standing }
 import ./wishes { Wish, wishes }
 
 pub type Cause = deed(Int, Effect) | already_there | too_late
@@ -26,3 +26,14 @@ pub fn ledger(history: History, day: Day) -> List<Entry> {
   for deed in 0..history.deeds.size { entries += entries_for_deed(history, deed) }
   entries.filter(entry => day_of(entry.at) == day).sorted_by(entry => entry.at)
 }
+
+pub data Request { wish: Wish, standing: Standing }
+
+// Everything that has been asked for so far, and how it stands.
+pub fn requests(history: History, now: Time) -> List<Request> {
+  asked = wishes.filter(wish => wish.asked <= now)
+  asked.map(wish => Request { wish, standing: history.standing(wish, now) })
+}
+
+// Whether the gardener could still do something about it.
+pub fn Request.is_open(self) -> Bool { @standing is :waiting | :erased(_) }

@@ -4,19 +4,19 @@ import ./tree { Species }
 import ./village { Village }
 
 pub table Need   | title: Str {
-  shade          | "Shade"
-  climbing_tree  | "A tree to climb"
-  tall_oak       | "A tall oak"
-  apples         | "Apples"
-  blossom        | "Apple blossom"
-  weeping_willow | "A weeping willow"
-  withies        | "Willow rods"
-  dead_tree      | "A dead tree"
-  log_bridge     | "A log across the brook"
-  pond           | "A pond"
-  current        | "Running water"
-  warm_stone     | "A stone in the sun"
-  mossy_stone    | "A mossy stone"
+  shade          | "shade"
+  climbing_tree  | "a tree to climb"
+  tall_oak       | "a tall oak"
+  apples         | "apples"
+  blossom        | "apple blossom"
+  weeping_willow | "a weeping willow"
+  withies        | "willow rods"
+  dead_tree      | "a dead tree"
+  log_bridge     | "a log across the brook"
+  pond           | "a pond"
+  current        | "running water"
+  warm_stone     | "a stone in the sun"
+  mossy_stone    | "a mossy stone"
 }
 
 const grown_age = 25

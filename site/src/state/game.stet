@@ -2,6 +2,7 @@
 import storage
 import ../rules/action { Action, Refusal }
 import ../rules/history { History }
+import ../rules/ledger
 import ../rules/replay { past_after }
 import ../rules/week { Week, actions_of }
 import ../rules/wishes { wishes }
@@ -14,6 +15,7 @@ pub live deeds = @week.deeds
 pub live actions = actions_of(@deeds)
 pub live past = past_after(@actions)
 pub live history = History(@deeds)
+pub live requests = ledger.requests(@history, @now)
 
 // The time when somebody next asks for something today.
 pub live next_caller =

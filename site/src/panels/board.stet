@@ -1,0 +1,83 @@
+// The village's notice board: what people are waiting for, and the favors done so far.
+import ../rules/clock { clock_text, day_of, hour }
+import ../rules/ledger { Request }
+import ../rules/wishes { Wish }
+import ../scene/markers { mood }
+import ../scene/people { Portrait }
+import ../state/game
+import ../words/deeds { describe_action }
+import ../words/needs { describe_wish, hint }
+import ../words/story { explain_loss }
+
+pub view Board() {
+  live open = game.requests.filter(request => request.is_open())
+  live settled = game.requests.filter(request => not request.is_open())
+
+  <section id="board" aria-label="Requests">
+    <div class="notices" aria-live="polite">
+      for request in @open key request.wish.asker { <Notice request={request}/> }
+      if @open.is_empty() {
+        <p class="quiet">"Nobody is waiting for anything just now."</p>
+      }
+    </div>
+    <ul class="favors">
+      for request in @settled key request.wish.asker {
+        <li class="is-{mood(request.standing)}" tabindex="0" data-tip={describe_wish(request.wish)}>
+          <Portrait wish={request.wish}/>
+          "{request.wish.asker} "
+          <span>
+            if request.standing == :granted { "♥" } else { "gave up" }
+          </span>
+        </li>
+      }
+    </ul>
+  </section>
+}
+
+view Notice(request: Request) {
+  live wish = request.wish
+
+  <article class="notice is-{mood(request.standing)}">
+    <Portrait wish={@wish}/>
+    <div>
+      <header>
+        <h3>{describe_wish(@wish)}</h3>
+        if request.standing == :waiting {
+          <span class="due" class.soon={@wish.due - game.now <= 2 * hour}>
+            "by {clock_text(@wish.due)}"
+          </span>
+        }
+      </header>
+      if request.standing is :erased(deed) {
+        <Blame wish={@wish} deed={deed}/>
+      } else {
+        <p class="plea">"“{@wish.plea}”"</p>
+        <Hint wish={@wish}/>
+      }
+    </div>
+  </article>
+}
+
+// Monday's hints are open from the start, since they're how the game is taught.
+view Hint(wish: Wish) {
+  if day_of(wish.asked) == :monday {
+    <p class="hint">{hint(wish.need)}</p>
+  } else {
+    <details class="hint"><summary>"Hint"</summary>{hint(wish.need)}</details>
+  }
+}
+
+// Names the deed that erased a favor, and says how it did.
+pub view Blame(wish: Wish, deed: Int) {
+  live culprit = game.deeds.get(deed)
+  live reason = if @culprit is none { none } else { explain_loss(game.actions, deed, wish) }
+
+  if @culprit is some(culprit) {
+    when = "{day_of(culprit.at).title} at {clock_text(culprit.at)}"
+    <p class="blame">
+      "Erased on {when}, when you "
+      <strong>{describe_action(culprit.action)}</strong>
+      ". {@reason else ""}"
+    </p>
+  }
+}

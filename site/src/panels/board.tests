@@ -1,0 +1,29 @@
+import test_tabs { css }
+import ../player { garden_and_watch, open_paused, read, shows }
+
+with test_tabs
+
+test "people call at their own times, and their places are marked" {
+  tab = open_paused()
+  expect read(tab, ".notice h3") == ["Edith: shade at B3"]
+  garden_and_watch(tab, "Acorn", ["A4"])
+  expect read(tab, ".notice h3") == ["Pip: a tree to climb at B7–C9"]
+  expect read(tab, ".due") == ["by 20:00"]
+  expect read(tab, ".bubble") == ["Pip!"]
+  outline =
+    ["x", "y", "width", "height"].map(name => tab.attribute(css("#past .zone"), name) else "")
+  expect outline == ["0.5", "5.5", "2", "3"]
+}
+
+test "a favor lasts only as long as the thing does, and its notice names the deed" {
+  tab = open_paused()
+  garden_and_watch(tab, "Acorn", ["C3"])
+  expect read(tab, ".favors li") == ["Edith ♥"] and shows(tab, "present", "B3", "happy")
+  garden_and_watch(tab, "Dig", ["D3", "H8"])
+  expect read(tab, ".favors li").is_empty() and not shows(tab, "present", "B3", "happy")
+  expect read(tab, "#board .blame") == [
+    "Erased on Monday at 09:00, when you dug a ditch at D3. In 1947 the oak at C3 rotted in the wet ground.",
+  ]
+  garden_and_watch(tab, "Fill", ["D3"])
+  expect read(tab, ".favors li") == ["Edith ♥"] and read(tab, "#board .blame").is_empty()
+}

@@ -1,0 +1,11 @@
+.is-waiting { --tone: var(--gold); --on-tone: var(--ink) }
+.is-erased { --tone: #cf402c; --on-tone: #fff }
+
+.zone { fill: var(--tone); fill-opacity: 0.25; stroke: var(--tone); stroke-width: 0.07 }
+.tag { pointer-events: none }
+.bubble { fill: var(--tone); animation: bob 1.1s ease-in-out infinite alternate }
+.heart { fill: #e8506e; stroke: #fff; stroke-width: 1.2; animation: pop 0.7s ease-out }
+text { fill: var(--on-tone); font: 700 13px var(--font-sans); text-anchor: middle }
+
+@keyframes bob { to { translate: 0 -3px } }
+@keyframes pop { 0% { scale: 0 } 50% { scale: 2.2 } }
