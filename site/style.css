@@ -20,7 +20,7 @@ html, body { background: var(--paper); color: var(--ink) }
 /* The width follows the window's height, so that the tools stay in sight under the pictures. */
 main { max-width: max(62rem, 165vh); margin-inline: auto; padding: 0.6rem 1.25rem 2rem; background: none; color: var(--ink) }
 
-.pair { display: grid; grid-template-columns: repeat(2, minmax(0, 1fr)); gap: 1rem; align-items: start }
+.pair { display: grid; grid-template-columns: repeat(2, minmax(0, 1fr)); gap: 0.7rem 1rem; align-items: start }
 
 @media (prefers-reduced-motion: reduce) {
   * { animation: none !important }

@@ -1,4 +1,5 @@
 #board, .notices { display: grid; gap: 0.45rem; transition: opacity 0.3s }
+.stale { opacity: 0.45 }
 p { margin: 0 }
 
 .notice { display: grid; grid-template-columns: auto 1fr; gap: 0.7rem; padding: 0.55rem 0.8rem; border: 1px solid #e3c474; border-radius: 12px; background: var(--sheet); line-height: 1.35; animation: arrive 0.4s ease-out }

@@ -5,15 +5,16 @@ import ../rules/wishes { Wish }
 import ../scene/markers { mood }
 import ../scene/people { Portrait }
 import ../state/game
+import ../state/ripple
 import ../words/deeds { describe_action }
 import ../words/needs { describe_wish, hint }
 import ../words/story { explain_loss }
 
 pub view Board() {
-  live open = game.requests.filter(request => request.is_open())
-  live settled = game.requests.filter(request => not request.is_open())
+  live open = ripple.requests.filter(request => request.is_open())
+  live settled = ripple.requests.filter(request => not request.is_open())
 
-  <section id="board" aria-label="Requests">
+  <section id="board" aria-label="Requests" class.stale={ripple.is_traveling}>
     <div class="notices" aria-live="polite">
       for request in @open key request.wish.asker { <Notice request={request}/> }
       if @open.is_empty() {

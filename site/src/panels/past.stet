@@ -1,13 +1,16 @@
 // The earlier view, where the gardening is done.
 import ../rules/growth { jay_cache, under_log }
 import ../rules/spot { Spot, all_spots, at }
+import ../rules/tree { Tree }
 import ../scene/diorama { Diorama }
 import ../scene/land { Square }
+import ../scene/markers { Cursor }
 import ../scene/plants { LivingTree, Stone }
 import ../scene/projection { ground_plane, standing_on }
+import ../scene/rings { Rings }
 import ../scene/sky { Sky }
-import ../rules/tree { Tree }
 import ../state/game
+import ../state/ripple
 import ../state/hand
 import ../words/deeds { describe_plot }
 import ../words/tools { Tool }
@@ -18,12 +21,15 @@ pub view Past() {
       role="group"
       aria-label="The village in 1927"
       village={game.past}
-      requests={game.requests}
+      requests={ripple.requests}
     >
       if hand.carried is some(spot) {
-        <g transform={ground_plane}><Square spot={spot} class="cursor"/></g>
+        <g transform={ground_plane}><Square spot={spot} class="lifted"/></g>
       }
       if hand.cursor is some(spot) { <Preview spot={spot}/> }
+      if ripple.is_traveling and game.actions.last() is some(action) {
+        <Rings center={action.spot()} year={ripple.year}/>
+      }
       <Plots/>
     </Diorama>
     <p class="corner left" aria-hidden="true">"↙ downhill"</p>
@@ -88,7 +94,6 @@ view Preview(spot: Spot) {
           <Square spot={far} class="drop"/>
         }
       }
-      <Square spot={spot} class="cursor"/>
     </g>
     <g transform={standing_on(spot)}>
       if hand.carried is not none {
@@ -96,10 +101,11 @@ view Preview(spot: Spot) {
       } else if plot.is_open_meadow() and hand.tool.sows is some(species) {
         <g opacity="0.45"><LivingTree tree={Tree { species, age: 70 }}/></g>
       }
-      <text y="34">
-        "{spot.name()} · " if hand.awaits_second_tap { "tap again" } else { {describe_plot(plot)} }
-      </text>
     </g>
+    <Cursor
+      spot={spot}
+      note={if hand.awaits_second_tap { "tap again" } else { describe_plot(plot) }}
+    />
   </g>
 }
 

@@ -72,7 +72,7 @@ test "a finger points with one tap, and plants with a second" {
   tab.visit("/")
   tab.tap(css("#plot-C4"))
   tab.tap(css("#plot-C3"))
-  expect read(tab, ".preview text") == ["C3 · tap again"]
+  expect read(tab, "#past .label") == ["C3 · tap again"]
   expect not shows(tab, "past", "C3", "tree")
   tab.tap(css("#plot-C3"))
   expect shows(tab, "past", "C3", "tree") and not shows(tab, "past", "C4", "tree")

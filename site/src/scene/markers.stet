@@ -4,6 +4,7 @@ import ../rules/ledger { Request }
 import ../rules/spot { Spot }
 import ../rules/village { Village }
 import ../rules/wishes { Wish }
+import ./land { Square }
 import ./projection { ground_plane, standing_on }
 
 pub table mood(standing: Standing) -> Literal {
@@ -63,4 +64,19 @@ view Bubble(words: Str) {
     <rect x={-width / 2} y="-27" width={width} height="21" rx="10"/>
     <text y="-12">{words}</text>
   </g>
+}
+
+// Picks out the plot that the gardener is looking at.
+pub view Cursor(spot: Spot, note: Str) {
+  <g transform={ground_plane}><Square spot={spot} class="cursor"/></g>
+  <Label spot={spot} words="{spot.name()} · {note}"/>
+}
+
+pub view Label(spot: Spot, words: Str) {
+  // Words near the left or right corner lean toward the middle, so that they aren't cut off.
+  lean = (spot.row - spot.column) / 7 * 30
+
+  <text class="label" aria-hidden="true" transform={standing_on(spot)} x={lean} y="33">
+    {words}
+  </text>
 }

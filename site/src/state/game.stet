@@ -3,7 +3,7 @@ import storage
 import ../rules/action { Action, Refusal }
 import ../rules/history { History }
 import ../rules/ledger
-import ../rules/replay { past_after }
+import ../rules/replay { past_after, replay }
 import ../rules/week { Week, actions_of }
 import ../rules/wishes { wishes }
 
@@ -14,6 +14,7 @@ pub live now = @week.now
 pub live deeds = @week.deeds
 pub live actions = actions_of(@deeds)
 pub live past = past_after(@actions)
+pub live events = replay(@actions).events
 pub live history = History(@deeds)
 pub live requests = ledger.requests(@history, @now)
 

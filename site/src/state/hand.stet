@@ -3,6 +3,7 @@ import ../rules/action { Action, Refusal }
 import ../rules/spot { Spot }
 import ../words/tools { Tool }
 import ./game
+import ./ripple
 
 pub var tool = Tool.acorn
 pub var cursor: Spot? = none
@@ -55,7 +56,7 @@ pub fn use_on(spot: Spot) {
   if @carried == spot {
     put_back()
   } else if action_on(spot) is some(action) {
-    @refusal = game.act(action)
+    @refusal = ripple.act(action)
     if @refusal is none { @lifted = none }
   } else {
     lift(spot)

@@ -1,0 +1,1 @@
+button { position: absolute; right: 2.6cqw; bottom: 2.6cqw }

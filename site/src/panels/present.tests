@@ -1,0 +1,36 @@
+import test_tabs { css, wait }
+import ../player { garden, garden_and_watch, open_paused, read, shows }
+
+with test_tabs
+
+test "a ripple runs through the decades, and the wish is granted when it arrives" {
+  tab = open_paused()
+  garden(tab, "Acorn", ["C3"])
+  expect read(tab, "#present h2") == ["1927"]
+  wait(1.4s)
+  expect shows(tab, "present", "C5", "tree") and not shows(tab, "present", "C7", "tree")
+  expect tab.count(css("#present .rings circle")) == 3 and read(tab, ".favors li").is_empty()
+  wait(1.6s)
+  expect read(tab, "#present h2") == ["2027"] and read(tab, ".favors li") == ["Edith ♥"]
+  expect tab.count(css(".rings")) == 0
+}
+
+test "the slider shows any year, and cuts a ripple short" {
+  tab = open_paused()
+  garden(tab, "Poplar", ["E7"])
+  expect tab.count(css(".stale")) == 1
+  tab.type("Year to look at", "2006")
+  wait(5s)
+  expect read(tab, "#present hgroup p") == ["21 years ago"] and tab.count(css(".stale")) == 0
+  expect shows(tab, "present", "E7", "tree")
+  tab.click("Back to 2027")
+  expect shows(tab, "present", "E7", "log")
+}
+
+test "a pin goes to the year of its event" {
+  tab = open_paused()
+  garden_and_watch(tab, "Willow", ["C8"])
+  tab.click("In 1947 the willow at C8 died of thirst.")
+  expect read(tab, "#present h2") == ["1947"] and shows(tab, "present", "C8", "dead-tree")
+  expect read(tab, "#present .label") == ["blown down", "too dry"]
+}

@@ -1,0 +1,51 @@
+// Which year the later view shows. After a deed, it runs through the century from the start.
+import ../rules/action { Action, Refusal }
+import ../rules/growth { century }
+import ../rules/ledger { Request }
+import ../rules/replay { replay }
+import ./game
+
+const milliseconds_per_year = 28.0
+
+pub var year = century
+
+// The requests as they stood before the deed that's on its way.
+var old_news: List<Request>? = none
+
+pub live is_traveling = @old_news is not none
+
+// The present doesn't hear of a deed until its ripple gets there.
+pub live requests = @old_news else game.requests
+
+pub live village = if @year == century {
+  game.history.present()
+} else {
+  replay(game.actions, years: @year).village
+}
+
+pub fn act(action: Action) -> Refusal? {
+  before = copy @requests
+  refusal = game.act(action)
+  if refusal is none { travel(before) }
+  refusal
+}
+
+pub fn look_at(chosen: Int) {
+  travel.stop()
+  @old_news = none
+  @year = chosen
+}
+
+action travel(before: List<Request>) {
+  restart if running
+
+  @old_news = before
+  @year = if Window.matches_media("(prefers-reduced-motion: reduce)") { century } else { 0 }
+  start = await Window.next_frame()
+  while @year < century {
+    now = await Window.next_frame()
+    @year = ((now - start) / milliseconds_per_year).to_int_clamped(0, century)
+  }
+
+  @old_news = none
+}
