@@ -22,6 +22,8 @@ main { max-width: max(62rem, 165vh); margin-inline: auto; padding: 0.6rem 1.25re
 
 .pair { display: grid; grid-template-columns: repeat(2, minmax(0, 1fr)); gap: 0.7rem 1rem; align-items: start }
 
+.toasts { --toasts-inset: auto auto 1rem 1rem }
+
 @media (prefers-reduced-motion: reduce) {
   * { animation: none !important }
 }

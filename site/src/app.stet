@@ -1,5 +1,7 @@
 import widgets/tooltips
 import ./panels/board { Board }
+import ./panels/crier { Crier }
+import ./panels/journal { Journal }
 import ./panels/masthead { Masthead }
 import ./panels/past { Past }
 import ./panels/present { Present }
@@ -13,9 +15,10 @@ view Page() {
       <Past/>
       <Present/>
       <Timeline/>
-      <Toolshed/>
+      <div class="workbench"><Toolshed/><Journal/></div>
       <Board/>
     </div>
+    <Crier/>
     <tooltips.Tooltips/>
   </main>
 }
