@@ -1,3 +1,4 @@
+import widgets/dialog
 import widgets/tooltips
 import ./panels/board { Board }
 import ./panels/crier { Crier }
@@ -19,6 +20,7 @@ view Page() {
       <Board/>
     </div>
     <Crier/>
+    <dialog.ConfirmDialog/>
     <tooltips.Tooltips/>
   </main>
 }

@@ -19,9 +19,16 @@ pub fn garden_and_watch(tab: BrowserTab, tool: Str, plots: [Str]) {
   wait(5s)
 }
 
-// With the clocks stopped, only deeds and rests take time.
+// With the clocks stopped, only deeds and rests take time. Few frames keep the ripples cheap.
 pub fn open_paused() -> BrowserTab {
   tab = open_tab("/")
+  tab.set_frame_rate(2)
   tab.click("Pause")
   tab
+}
+
+pub fn rest_until_evening(tab: BrowserTab) {
+  while tab.is_visible("Wait for a caller") { tab.click("Wait for a caller") }
+  tab.click("Rest until evening")
+  wait(4s)
 }

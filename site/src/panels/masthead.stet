@@ -1,11 +1,27 @@
 import icons { Icon }
+import ../rules/ledger { favors_standing }
+import ../rules/wishes { wishes }
 import ../state/game
+import ../state/morning
+import ../state/ripple
+import ./evening { Evening }
 
 pub view Masthead() {
   <header>
     <h1>"Gardener of Two Centuries"</h1>
+    <p id="score">
+      <span aria-hidden="true">"♥ "</span>
+      "{favors_standing(ripple.requests)} of {wishes.size} wishes"
+    </p>
     <div class="row">
-      if not game.week.is_evening() { <ClockButtons/> }
+      <button class="ghost" on.click={morning.start_over()}>
+        <Icon name={icons.rotate_ccw}/>"Start over"
+      </button>
+      if not game.week.is_evening() {
+        <ClockButtons/>
+      } else if not ripple.is_traveling {
+        <Evening/>
+      }
     </div>
   </header>
 }

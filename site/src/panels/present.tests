@@ -5,6 +5,7 @@ with test_tabs
 
 test "a ripple runs through the decades, and the wish is granted when it arrives" {
   tab = open_paused()
+  tab.set_frame_rate(20)
   garden(tab, "Acorn", ["C3"])
   expect read(tab, "#present h2") == ["1927"]
   wait(1.4s)

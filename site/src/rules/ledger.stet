@@ -6,6 +6,10 @@ import ./wishes { Wish, wishes }
 pub type Cause = deed(Int, Effect) | already_there | too_late
 pub data Entry { wish: Wish, at: Time, cause: Cause }
 
+pub fn Entry.is_good_news(self) -> Bool {
+  @cause is :already_there | :deed(_, :granted | :restored)
+}
+
 // What one deed did to all of the wishes.
 pub fn entries_for_deed(history: History, deed: Int) -> List<Entry> {
   at = history.deeds[deed].at
@@ -37,3 +41,17 @@ pub fn requests(history: History, now: Time) -> List<Request> {
 
 // Whether the gardener could still do something about it.
 pub fn Request.is_open(self) -> Bool { @standing is :waiting | :erased(_) }
+
+pub fn favors_standing(asked: [Request]) -> Int {
+  asked.count(request => request.standing == :granted)
+}
+
+// How many times a favor was erased, even if it was later restored.
+pub fn erasure_count(history: History) -> Int {
+  var count = 0
+  for deed in 0..history.deeds.size {
+    count += wishes.count(wish => history.effect(deed, wish) == :erased)
+  }
+
+  count
+}

@@ -33,6 +33,12 @@ pub fn rest() {
   @saved.change(it => it.wait_until(until))
 }
 
+pub fn begin_next_day() { @saved.change(it => it.sleep()) }
+
+pub fn relive_day() { @saved.change(it => it.relive_day()) }
+
+pub fn start_over() { @saved.set(Week()) }
+
 // A minute passes in the village for each second here. The wait starts again whenever the time
 // changes, so that two open windows don't make the clocks run twice as fast.
 task run_clocks {

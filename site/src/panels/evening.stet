@@ -1,0 +1,113 @@
+// The evening's ledger, and the ways on from it.
+import icons { Icon }
+import widgets/dialog
+import ../rules/clock { Day, clock_text }
+import ../rules/ledger { Entry, erasure_count, favors_standing, ledger }
+import ../rules/wishes { Wish, wishes }
+import ../scene/people { Portrait }
+import ../state/game
+import ../state/morning
+import ../words/deeds { describe_action }
+import ../words/needs { describe_wish }
+import ./board { Blame }
+
+// The ledger opens by itself, and can be put down to look at the village.
+pub view Evening() {
+  var is_open = true
+  live day = game.week.day()
+
+  <button class="primary" on.click={@is_open = true}>
+    <Icon name={icons.moon}/>"Open the ledger"
+  </button>
+  if @is_open {
+    <dialog.Dialog class="ledger" aria-labelledby="evening-title" on.close={@is_open = false}>
+      <div class="night">
+        // The focus starts here, so that a key meant for a plot can't skip the evening.
+        <h2 id="evening-title" tabindex="-1" autofocus={true}>"{@day.title} evening"</h2>
+        <p id="tally">
+          "Favors standing tonight: {favors_standing(game.requests)} of {game.requests.size}"
+        </p>
+        if @day.next() is none { <Verdict/> }
+      </div>
+      <div class="pages"><Pages day={@day}/></div>
+      <div class="ways-on">
+        <button class="ghost" on.click={morning.relive_day()}>"Live {@day.title} again"</button>
+        <button class="ghost" on.click={@is_open = false}>"Look around"</button>
+        if @day.next() is some(tomorrow) {
+          <button class="primary" on.click={morning.begin_next_day()}>
+            "Begin {tomorrow.title}"
+          </button>
+        } else {
+          <button class="primary" on.click={morning.start_over()}>"Play again"</button>
+        }
+      </div>
+    </dialog.Dialog>
+  }
+}
+
+view Pages(day: Day) {
+  live entries = ledger(game.history, day)
+  live missed = @entries.filter(entry => entry.cause == :too_late)
+
+  <section id="granted">
+    <h3>"Wishes granted"</h3>
+    <Entries entries={@entries.filter(entry => entry.is_good_news())}/>
+  </section>
+  <section id="erased">
+    <h3>"Favors erased"</h3>
+    <Entries entries={@entries.filter(entry => entry.cause is :deed(_, :erased))}/>
+  </section>
+  if not @missed.is_empty() {
+    <section id="missed"><h3>"Left unanswered"</h3><Entries entries={@missed}/></section>
+  }
+}
+
+view Entries(entries: [Entry]) {
+  if entries.is_empty() { <p>"None today."</p> }
+  <ul>
+    for i, entry in entries key i {
+      <li>
+        <Portrait wish={entry.wish}/>
+        <div><b>{describe_wish(entry.wish)}</b><Account entry={entry}/></div>
+      </li>
+    }
+  </ul>
+}
+
+view Account(entry: Entry) {
+  time = clock_text(entry.at)
+
+  match entry.cause {
+    :already_there => <p>"It was there before they asked."</p>
+    :too_late => <p>"They waited until {time}."</p>
+    :deed(deed, :erased) => {
+      if stands(entry.wish) { <span class="badge success">"since restored"</span> }
+      <Blame wish={entry.wish} deed={deed}/>
+    }
+    :deed(deed, effect) => {
+      action = game.actions.get(deed) else return
+      <p>
+        "{if effect == :restored { "Restored" } else { "Granted" }} at {time}, when you {describe_action(action)}."
+      </p>
+    }
+  }
+}
+
+fn stands(wish: Wish) -> Bool { game.history.standing(wish, game.now) == :granted }
+
+view Verdict() {
+  erasures = erasure_count(game.history)
+
+  <p id="verdict">
+    {reputation(wishes.size - favors_standing(game.requests), erasures)}
+    " You erased {erasures.with_noun("favor", "favors")} along the way."
+  </p>
+}
+
+table reputation(disappointed: Int, erasures: Int) -> Str {
+  0      | 0 => "The week is over, and everyone agrees that the village has simply always been perfect."
+  0      | _ => "The week is over, and every wish stands. A few people have the oddest dreams."
+  1..=4  | _ => "The week is over. Under the trees, they drink to whoever planted all this."
+  5..=10 | _ => "The week is over. They say that the old gardener meant well."
+  _      | _ => "The week is over. They say that nothing much was ever planted here."
+}

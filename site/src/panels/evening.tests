@@ -1,0 +1,108 @@
+import test_tabs { BrowserTab, css, wait }
+import ../player { garden, open_paused, read, rest_until_evening, shows }
+import ../rules/action { Action }
+import ../rules/clock { day_of }
+import ../rules/fixtures { answer_to }
+import ../words/tools { Tool }
+
+with test_tabs
+
+test "the evening lists what was granted, erased and left unanswered" {
+  tab = open_paused()
+  garden(tab, "Acorn", ["A4", "C8"])
+  garden(tab, "Prune", ["C8"])
+  garden(tab, "Poplar", ["D8"])
+  rest_until_evening(tab)
+  expect read(tab, "#tally") == ["Favors standing tonight: 1 of 3"]
+  expect read(tab, "#granted p") == [
+    "Granted at 08:00, when you planted an acorn at A4.",
+    "Granted at 10:00, when you pruned the tree at C8.",
+  ]
+  expect read(tab, "#erased b") == ["Pip: a tree to climb at B7–C9"]
+  expect read(tab, "#erased p") == [
+    "Erased on Monday at 11:00, when you planted a poplar at D8. In 1964 the oak at C8 died in the shade of the poplar at D8.",
+  ]
+  expect read(tab, "#erased .badge").is_empty()
+  expect read(tab, "#missed b") == ["Tom: a log across the brook at F6–F7"]
+
+  tab.click("Begin Tuesday")
+  expect read(tab, "#score") == ["♥ 1 of 15 wishes"]
+  expect read(tab, ".favors li") == ["Edith ♥", "Tom gave up"]
+  garden(tab, "Fell", ["D8", "A4"])
+  garden(tab, "Acorn", ["A4"])
+  rest_until_evening(tab)
+  expect read(tab, "#granted p") == [
+    "Restored at 08:00, when you felled the tree at D8.",
+    "Restored at 10:00, when you planted an acorn at A4.",
+  ]
+  expect read(tab, "#erased strong") == ["felled the tree at A4"]
+  expect read(tab, "#erased .badge") == ["since restored"]
+}
+
+test "nothing can be done after dark, and a stone lifted at dusk stays where it was" {
+  tab = open_paused()
+  garden(tab, "Stone", ["E5"])
+  rest_until_evening(tab)
+  expect read(tab, "#granted p") == ["None today."]
+  tab.click("Look around")
+  tab.click(css("#plot-C3"))
+  expect read(tab, "#advice") == ["It’s too dark to garden."]
+  tab.click("Open the ledger")
+  tab.click("Begin Tuesday")
+  tab.click(css("#plot-C3"))
+  expect shows(tab, "past", "E5", "stone") and read(tab, "#journal b").is_empty()
+}
+
+test "a day can be lived again and the week begun again, but only after asking" {
+  tab = open_paused()
+  garden(tab, "Acorn", ["A4"])
+  rest_until_evening(tab)
+  tab.click("Begin Tuesday")
+  garden(tab, "Fell", ["A4"])
+  rest_until_evening(tab)
+  tab.click("Live Tuesday again")
+  tab.click("Go back")
+  tab.click("Start over")
+  tab.press("escape")
+  expect read(tab, "#past .clock p") == ["Tuesday 08:00"]
+  expect read(tab, "#journal b") == ["You planted an acorn at A4."]
+
+  garden(tab, "Apple", ["C5"])
+  tab.click("Start over")
+  tab.click("Back to Monday")
+  expect read(tab, "#present h2") == ["2027"] and read(tab, "#journal b").is_empty()
+  expect read(tab, ".notice h3") == ["Edith: shade at B3"]
+}
+
+fn perform(tab: BrowserTab, action: Action) {
+  plot = action.spot().name()
+  match action {
+    :plant(species, _) => {
+      tool = Tool.all.first_where(tool => tool.sows == species) else panic("no tool sows it")
+      garden(tab, tool.title, [plot])
+    }
+    :prune(_) => garden(tab, "Prune", [plot])
+    :fell(_) => garden(tab, "Fell", [plot])
+    :dig(_) => garden(tab, "Dig", [plot])
+    :fill(_) => garden(tab, "Fill", [plot])
+    :move_stone(from, _) => garden(tab, "Stone", [from.name(), plot])
+  }
+}
+
+test "a perfect week can be played from start to finish" {
+  set_time_limit(120s)
+  tab = open_paused()
+  for day in Day.all {
+    for wish in wishes.filter(wish => day_of(wish.asked) == day) {
+      for action in answer_to(wish.asker) { perform(tab, action) }
+    }
+
+    rest_until_evening(tab)
+    expect read(tab, "#granted b").size == 3 and read(tab, "#erased b").is_empty()
+    if day.next() is some(tomorrow) { tab.click("Begin {tomorrow.title}") }
+  }
+
+  expect read(tab, "#tally") == ["Favors standing tonight: 15 of 15"]
+  expect tab.has_text(css("#verdict"), "always been perfect. You erased 0 favors")
+  expect tab.count(css("#present .happy")) == 15
+}

@@ -1,0 +1,43 @@
+// The three ways to come to a new morning.
+import widgets/dialog
+import ../rules/growth { century }
+import ./game
+import ./hand
+import ./ripple
+
+pub fn begin_next_day() {
+  game.begin_next_day()
+  wake_up()
+}
+
+pub action relive_day() {
+  skip if running
+
+  if await dialog.confirm(
+    "Go back to this morning?",
+    detail: "Today’s deeds will never have been done.",
+    accept: "Go back",
+  ) {
+    game.relive_day()
+    wake_up()
+  }
+}
+
+pub action start_over() {
+  skip if running
+
+  if await dialog.confirm(
+    "Start the week over?",
+    detail: "All of your deeds will be lost.",
+    accept: "Back to Monday",
+    is_destructive: true,
+  ) {
+    game.start_over()
+    wake_up()
+  }
+}
+
+fn wake_up() {
+  ripple.look_at(century)
+  hand.put_back()
+}
