@@ -1,5 +1,6 @@
 import widgets/dialog
 import widgets/tooltips
+import ./panels/almanac { Almanac }
 import ./panels/board { Board }
 import ./panels/crier { Crier }
 import ./panels/journal { Journal }
@@ -8,9 +9,11 @@ import ./panels/past { Past }
 import ./panels/present { Present }
 import ./panels/timeline { Timeline }
 import ./panels/toolshed { Toolshed }
+import ./state/game
+import ./state/keys
 
 view Page() {
-  <main class="light">
+  <main class="light" on.keydown={keys.press(event)}>
     <Masthead/>
     <div class="pair">
       <Past/>
@@ -19,6 +22,7 @@ view Page() {
       <div class="workbench"><Toolshed/><Journal/></div>
       <Board/>
     </div>
+    if game.is_reading { <Almanac on.close={game.set_reading(false)}/> }
     <Crier/>
     <dialog.ConfirmDialog/>
     <tooltips.Tooltips/>

@@ -14,6 +14,9 @@ pub view Masthead() {
       "{favors_standing(ripple.requests)} of {wishes.size} wishes"
     </p>
     <div class="row">
+      <button class="ghost" on.click={game.set_reading(true)}>
+        <Icon name={icons.book_open}/>"Almanac"
+      </button>
       <button class="ghost" on.click={morning.start_over()}>
         <Icon name={icons.rotate_ccw}/>"Start over"
       </button>

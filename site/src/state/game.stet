@@ -23,8 +23,11 @@ pub live next_caller =
   wishes.map(wish => wish.asked).first_where(time => @now < time < @week.day().dusk())
 
 pub var is_paused = false
+pub var is_reading = false
 
 pub fn toggle_pause() { @is_paused = not @is_paused }
+
+pub fn set_reading(is_open: Bool) { @is_reading = is_open }
 
 pub fn act(action: Action) -> Refusal? { @saved.change(it => it.act(action)) }
 
@@ -42,7 +45,7 @@ pub fn start_over() { @saved.set(Week()) }
 // A minute passes in the village for each second here. The wait starts again whenever the time
 // changes, so that two open windows don't make the clocks run twice as fast.
 task run_clocks {
-  run while not @is_paused and not @week.is_evening()
+  run while not @is_paused and not @is_reading and not @week.is_evening()
   restart on @now
 
   next_minute = @now + 1

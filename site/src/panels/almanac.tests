@@ -1,0 +1,27 @@
+import test_tabs { css, open_tab, wait }
+import ../player { read }
+
+with test_tabs
+
+test "the clocks wait while the almanac is open" {
+  tab = open_tab("/")
+  tab.click("Almanac")
+  expect read(tab, "figcaption b").size == 4
+  wait(1m)
+  tab.click("Close")
+  wait(2.5s)
+  expect read(tab, "#past .clock b") == ["08:02"]
+}
+
+test "the keys that it lists work" {
+  tab = open_tab("/")
+  tab.press("p")
+  expect tab.is_visible("Resume")
+  tab.press("9")
+  tab.click(css("#plot-E5"))
+  expect tab.count(css(".lifted")) == 1
+  tab.press("escape")
+  expect tab.count(css(".lifted")) == 0
+  tab.press("?")
+  expect tab.is_visible("The gardener’s almanac")
+}
