@@ -22,7 +22,8 @@ main { max-width: max(62rem, 165vh); margin-inline: auto; padding: 0.6rem 1.25re
 
 .pair { display: grid; grid-template-columns: repeat(2, minmax(0, 1fr)); gap: 0.7rem 1rem; align-items: start }
 
-.toasts { --toasts-inset: auto auto 1rem 1rem }
+/* News goes at the top, where it covers no tool and no request. */
+.toasts { --toasts-inset: 0.3rem auto auto 50%; translate: -50% }
 
 @media (prefers-reduced-motion: reduce) {
   * { animation: none !important }

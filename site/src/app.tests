@@ -1,4 +1,10 @@
+import json
 import test_tabs { css, open_tab, wait }
+import ./player { garden, open_paused, read }
+import ./rules/action { Action }
+import ./rules/spot { all_spots }
+import ./rules/tree { Species }
+import ./rules/week { Week }
 
 with test_tabs
 
@@ -42,4 +48,37 @@ test "resting goes to each caller in turn, and then to the evening" {
   tab.click("Rest until evening")
   wait(1m)
   expect tab.texts(css("#past .clock b")) == ["20:00"]
+}
+
+// There's a deed in every hour but the last. Trees go on all 51 free plots, and some are pruned.
+fn busiest_week() -> Week {
+  plantings = all_spots.map(spot => Action.plant(Species.all[spot.index() % 4], spot))
+  var week = Week()
+  for action in plantings + all_spots.map(spot => Action.prune(spot)) {
+    if week.deeds.size == 59 { break }
+    _ = week.act(action)
+    week.sleep()
+  }
+
+  week
+}
+
+test "the longest possible week loads, and takes its last deed" {
+  set_time_limit(120s)
+  tab = open_paused()
+  tab.store(:local, "week", json.encode(busiest_week()))
+  garden(tab, "Fell", ["B9"])
+  expect read(tab, "#journal b").size == 60
+}
+
+test "a damaged save gives a new week" {
+  tab = open_paused()
+  tab.store(:local, "week", each(`{"deeds":[],"now":99999}`, `{"deeds":[],"now":60}`, "["))
+  tab.reload()
+  expect read(tab, "#past .clock p") == ["Monday 08:00"]
+}
+
+test "clicking at random breaks nothing" {
+  set_time_limit(120s)
+  open_paused().run_random_steps(60)
 }
