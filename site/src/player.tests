@@ -28,7 +28,7 @@ pub fn open_paused() -> BrowserTab {
 }
 
 pub fn rest_until_evening(tab: BrowserTab) {
+  wait(4s)
   while tab.is_visible("Wait for a caller") { tab.click("Wait for a caller") }
   tab.click("Rest until evening")
-  wait(4s)
 }

@@ -30,7 +30,7 @@ pub view Almanac(on.close) {
       <dt>"Time"</dt>
       <dd>
         "A minute passes each second, and a deed takes an hour. A wish has to be answered by its "
-        "deadline, but an erased favor can be restored on any day. The clocks wait while you read."
+        "deadline, but an erased favor can be restored on any day. The clocks wait while this is open."
       </dd>
     </dl>
     <details>
@@ -43,7 +43,7 @@ pub view Almanac(on.close) {
 
 view Plate(species: Species) {
   <figure>
-    <svg viewBox="-80 -104 160 124" aria-hidden="true">
+    <svg viewBox="-80 -104 160 128" aria-hidden="true">
       <ellipse cy="-1" rx="76" ry="8" fill="#c5dd9a"/>
       <g transform="translate(-38)">
         <LivingTree tree={Tree { species, age: 70 }}/><text y="19">"wild"</text>

@@ -11,7 +11,7 @@ h3 { margin: 0; font: 700 0.95rem/1.4 var(--font-sans) }
 .due.soon { background: var(--bad); color: #fff }
 .plea { font: italic 1rem/1.3 var(--font-heading) }
 .hint { margin-top: 0.1rem; padding: 0; border: 0; color: var(--good); font-size: 0.85rem; font-weight: 600 }
-.hint summary { width: fit-content; margin: 0; padding: 0; font-weight: inherit }
+.hint summary { width: fit-content; margin: 0; padding: 0; min-height: 0; font-weight: inherit }
 .blame strong { color: var(--bad) }
 .quiet { padding: 1.2rem; border: 1px dashed var(--rule); border-radius: 12px; color: var(--faint-ink); text-align: center }
 

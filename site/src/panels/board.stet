@@ -11,7 +11,10 @@ import ../words/needs { describe_wish, hint }
 import ../words/story { explain_loss }
 
 pub view Board() {
-  live open = ripple.requests.filter(request => request.is_open())
+  // Erased favors have no deadline, so they go below the wishes that do.
+  live open = ripple.requests
+    .filter(request => request.is_open())
+    .sorted_by(request => request.standing != :waiting)
   live settled = ripple.requests.filter(request => not request.is_open())
 
   <section id="board" aria-label="Requests" class.stale={ripple.is_traveling}>

@@ -38,8 +38,9 @@ view ClockButtons() {
     }
   </button>
 
-  // The second half of a double click would sleep through the caller that the first half met.
-  <button on.click={if event.click_count < 2 { game.rest() }}>
+  // A rest during a ripple, or by the second half of a double click, could sleep through a caller
+  // who hasn't been seen yet.
+  <button disabled={ripple.is_traveling} on.click={if event.click_count < 2 { game.rest() }}>
     if game.next_caller is none {
       <Icon name={icons.sunset}/>"Rest until evening"
     } else {

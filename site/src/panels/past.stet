@@ -41,6 +41,9 @@ view Plots() {
   // The Tab key stops at just one plot, and the arrows go to the rest.
   var tab_stop = at("C3")
 
+  // Not every browser says in a click whether a finger made it.
+  var is_finger = false
+
   <g transform={ground_plane} on.pointerleave={if not event.touch { hand.point_at(none) }}>
     for spot in all_spots key spot.index() {
       <Square
@@ -56,7 +59,8 @@ view Plots() {
           hand.point_at(spot)
         }
         on.blur={if hand.cursor == spot { hand.point_at(none) }}
-        on.click={if event.touch { hand.tap(spot) } else { hand.use_on(spot) }}
+        on.pointerdown={@is_finger = event.touch}
+        on.click={if @is_finger { hand.tap(spot) } else { hand.use_on(spot) }}
         on.keydown={press(event, spot)}
       />
     }

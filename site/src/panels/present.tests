@@ -7,7 +7,7 @@ test "a ripple runs through the decades, and the wish is granted when it arrives
   tab = open_paused()
   tab.set_frame_rate(20)
   garden(tab, "Acorn", ["C3"])
-  expect read(tab, "#present h2") == ["1927"]
+  expect read(tab, "#present h2") == ["1927"] and tab.is_disabled("Wait for a caller")
   wait(1.4s)
   expect shows(tab, "present", "C5", "tree") and not shows(tab, "present", "C7", "tree")
   expect tab.count(css("#present .rings circle")) == 3 and read(tab, ".favors li").is_empty()

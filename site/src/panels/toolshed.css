@@ -8,5 +8,5 @@ button[aria-pressed="true"] { border-color: var(--good); background: #e6f1d3; bo
 .picture :global(svg) { width: 1.5rem; height: 1.5rem }
 .picture svg.sprite { width: 2.3rem; height: 2.3rem }
 
-p { min-height: 2.8em; margin: 0.5rem 0.2rem 0; color: var(--faint-ink); line-height: 1.4 }
+p { min-height: 2.8em; margin: 0.5rem 0.2rem 0.25rem; color: var(--faint-ink); line-height: 1.4 }
 .refused { color: var(--bad); font-weight: 600 }

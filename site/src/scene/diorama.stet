@@ -24,7 +24,8 @@ pub view Diorama(village: Village, requests: [Request], children: view(), ...svg
       <Land village={village}/>
       <Zones requests={requests}/>
       for spot in back_to_front key spot.index() {
-        <g transform={standing_on(spot)} data-spot={spot.name()}>
+        hides_someone = spot.shifted(-1, -1) is some(behind) and @places.has(behind)
+        <g transform={standing_on(spot)} data-spot={spot.name()} class.in-the-way={hides_someone}>
           <Occupant village={village} spot={spot}/>
           for i, request in @callers key request.wish.asker {
             if @places.get(i) == spot {

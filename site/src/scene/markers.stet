@@ -5,6 +5,7 @@ import ../rules/spot { Spot }
 import ../rules/village { Village }
 import ../rules/wishes { Wish }
 import ./land { Square }
+import ./people { perch }
 import ./projection { ground_plane, standing_on }
 
 pub table mood(standing: Standing) -> Literal {
@@ -44,22 +45,26 @@ pub view Tags(requests: [Request], village: Village) {
       class="tag is-{mood(request.standing)}"
       transform={standing_on(whereabouts(request.wish, village))}
     >
-      <g transform="translate(19 -20)">
-        match request.standing {
-          :waiting => <Bubble words="{request.wish.asker}!"/>
-          :erased(_) => <Bubble words="{request.wish.asker}?"/>
-          :granted => <path class="heart" d="M0 0C-11-7-4-14 0-9 4-14 11-7 0 0"/>
-          :unasked | :missed => {}
-        }
-      </g>
+      match request.standing {
+        :waiting => <Bubble words="{request.wish.asker}!"/>
+        :erased(_) => <Bubble words="{request.wish.asker}?"/>
+        :granted => <Heart over={perch(request.wish.need)}/>
+        :unasked | :missed => {}
+      }
     </g>
   }
+}
+
+view Heart(over: (Int, Int)) {
+  <g transform="translate({over.0} {over.1 - 27})">
+    <path class="heart" d="M0 0C-11-7-4-14 0-9 4-14 11-7 0 0"/>
+  </g>
 }
 
 view Bubble(words: Str) {
   width = 14 + 8 * words.char_count()
 
-  <g class="bubble">
+  <g class="bubble" transform="translate(19 -20)">
     <path d="M-5-7l5 7 5-7z"/>
     <rect x={-width / 2} y="-27" width={width} height="21" rx="10"/>
     <text y="-12">{words}</text>

@@ -35,7 +35,8 @@ pub view Villager(wish: Wish, is_happy: Bool) {
   </g>
 }
 
-table perch(need: Need) -> (Int, Int) {
+// Where someone who's content sits or stands, measured from the middle of the plot.
+pub table perch(need: Need) -> (Int, Int) {
   :shade         => (2, 3)
   :climbing_tree => (15, -14)
   :log_bridge    => (0, -5)

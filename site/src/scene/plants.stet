@@ -1,5 +1,5 @@
 // Trees at every age, and what they leave behind. Each is drawn with its foot at the origin.
-import ../rules/tree { Tree }
+import ../rules/tree { Species, Tree }
 
 const sapling_years = 5
 
@@ -10,7 +10,7 @@ pub view LivingTree(tree: Tree) {
     class.pruned={tree.is_pruned}
   >
     if tree.age < sapling_years {
-      <Sapling is_pruned={tree.is_pruned}/>
+      <Sapling species={tree.species} is_pruned={tree.is_pruned}/>
     } else {
       <g transform="scale({scale(tree).to_fixed(2)})">
         <ellipse rx="16" ry="7" class="shadow"/>
@@ -30,16 +30,29 @@ fn scale(tree: Tree) -> F64 {
   0.25 + 0.75 * F64(tree.height()) / F64(limit)
 }
 
-view Sapling(is_pruned: Bool) {
-  <ellipse rx="10" ry="5" fill="#7d5c3c"/>
+// One leaf, pointing up from its stalk. It's how saplings are told apart.
+table leaf_outline(species: Species) -> Str {
+  :oak    => "M0 0q-6-2-3-5-5-3-1-5 1-5 4-5t4 5q4 2-1 5 3 3-3 5"
+  :poplar => "M0 0q-10-3 0-14 10 11 0 14"
+  :willow => "M0 0q-5-9 0-19 5 10 0 19"
+  :apple  => "M0 0a4.5 5.5 0 1 1 .1 0"
+}
+
+view Sapling(species: Species, is_pruned: Bool) {
+  leaf = leaf_outline(species)
+
+  <ellipse rx="10" ry="5" fill="#8d6b47"/>
   if is_pruned {
-    <path class="wood" stroke-width="2.4" d="M0 0v-7l-7-5M0-7l7-5"/>
-    <path class="leaf" d="M-6-12q-9 1-10-7 9-1 10 7M6-12q9 1 10-7-9-1-10 7"/>
-    <circle cy="-8" r="2" fill="#fbeccb"/>
+    <path class="wood" stroke-width="2.4" d="M0 0v-7l-6-3M0-7l6-3"/>
+    <path class="leaf-dark" d={leaf} transform="translate(-5 -10) rotate(-65)"/>
+    <path class="leaf-dark" d={leaf} transform="translate(5 -10) rotate(65)"/>
+    <circle cy="-8" r="2.4" fill={if species == :apple { "#e0402f" } else { "#fbeccb" }}/>
   } else {
-    <path class="wood" stroke-width="2" d="M0 0v-18"/>
-    <path class="leaf-dark" d="M0-8q-10 1-11-8 10-1 11 8M0-12q10 1 11-8-10-1-11 8"/>
-    <path class="leaf" d="M0-16q-7-6 0-13 7 7 0 13"/>
+    <path class="wood" stroke-width="2" d="M0 0v-14"/>
+    <path class="leaf-dark" d={leaf} transform="translate(0 -8) rotate(-60)"/>
+    <path class="leaf-dark" d={leaf} transform="translate(0 -10) rotate(60)"/>
+    <path class="leaf" d={leaf} transform="translate(0 -13)"/>
+    if species == :apple { <circle cy="-13" r="3" fill="#f5a3c0"/> }
   }
 }
 

@@ -13,7 +13,7 @@ pub table Tool | title: Str | sows: Species? {
 }
 
 pub table advice(tool: Tool) -> Str {
-  :acorn  => "An oak shades the eight plots round it, and seeds another two plots downhill. It rots beside water."
+  :acorn  => "An oak shades the eight plots round it, and rots beside water. Its own acorn sprouts downhill."
   :poplar => "A poplar shoots up and starves its neighbors of light. At 80 it falls across two plots, downwind."
   :willow => "A willow must have water beside it. It shades the eight plots round it."
   :apple  => "An apple tree stays small, and dies in any shade. It blossoms if left alone, and fruits if pruned."
