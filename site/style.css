@@ -25,6 +25,15 @@ main { max-width: max(62rem, 165vh); margin-inline: auto; padding: 0.6rem 1.25re
 /* News goes at the top, where it covers no tool and no request. */
 .toasts { --toasts-inset: 0.3rem auto auto 50%; translate: -50% }
 
+/* On a phone the present goes on top, so that the tools come straight after the plots. */
+@media (max-width: 46rem) {
+  main { padding-inline: 0.5rem }
+  .pair { grid-template-columns: minmax(0, 1fr); gap: 0.4rem }
+  .workbench { display: contents }
+  #present, #timeline { order: -1 }
+  #journal { order: 1 }
+}
+
 @media (prefers-reduced-motion: reduce) {
   * { animation: none !important }
 }

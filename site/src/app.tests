@@ -82,3 +82,11 @@ test "clicking at random breaks nothing" {
   set_time_limit(120s)
   open_paused().run_random_steps(60)
 }
+
+test "a phone shows both centuries and the tools without scrolling" {
+  tab = open_paused()
+  tab.resize(390, 760)
+  expect not tab.overflows_horizontally(css("html"))
+  tools = tab.bounding_box(css(".tools"))
+  expect tab.bounding_box(css("#past")).width > 350.0 and tools.y + tools.height <= 760.0
+}

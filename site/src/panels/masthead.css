@@ -4,3 +4,12 @@ h1 { margin: 0; font-size: 1.6rem }
 #score { margin: 0 auto 0 0; color: var(--faint-ink); font-weight: 600 }
 #score span { color: #d23c5c }
 button:not(.ghost) { border: 1px solid var(--rule); background: var(--sheet) }
+
+@media (max-width: 46rem) {
+  header { gap: 0.1rem 0.5rem; margin-bottom: 0.4rem }
+  h1 { font-size: 1.2rem }
+  #score { margin: 0; font-size: 0.8rem }
+  .row { --gap: 0; flex: 1 0 100%; justify-content: space-between }
+  button { gap: 0.25rem; padding-inline: 0.35rem; font-size: 0.75rem }
+  .ghost :global(svg) { display: none }
+}

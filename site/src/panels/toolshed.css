@@ -10,3 +10,10 @@ button[aria-pressed="true"] { border-color: var(--good); background: #e6f1d3; bo
 
 p { min-height: 2.8em; margin: 0.5rem 0.2rem 0.25rem; color: var(--faint-ink); line-height: 1.4 }
 .refused { color: var(--bad); font-weight: 600 }
+
+@media (max-width: 64rem) {
+  .tools { gap: 0.15rem }
+  button { font-size: 0.68rem }
+  .picture svg.sprite { width: 1.9rem }
+  p { font-size: 0.82rem }
+}

@@ -11,3 +11,7 @@ text { fill: var(--on-tone); font: 700 13px var(--font-sans); text-anchor: middl
 
 @keyframes bob { to { translate: 0 -3px } }
 @keyframes pop { 0% { scale: 0 } 50% { scale: 2.2 } }
+
+@media (max-width: 46rem) {
+  .label { font-size: 22px; stroke-width: 6 }
+}
