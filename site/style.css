@@ -18,9 +18,20 @@
 html, body { background: var(--paper); color: var(--ink) }
 
 /* The width follows the window's height, so that the tools stay in sight under the pictures. */
-main { max-width: max(62rem, 165vh); margin-inline: auto; padding: 0.6rem 1.25rem 2rem; background: none; color: var(--ink) }
+main {
+  max-width: max(62rem, 165vh);
+  margin-inline: auto;
+  padding: 0.6rem 1.25rem 2rem;
+  background: none;
+  color: var(--ink);
+}
 
-.pair { display: grid; grid-template-columns: repeat(2, minmax(0, 1fr)); gap: 0.7rem 1rem; align-items: start }
+.pair {
+  display: grid;
+  grid-template-columns: repeat(2, minmax(0, 1fr));
+  gap: 0.7rem 1rem;
+  align-items: start;
+}
 
 /* News goes at the top, where it covers no tool and no request. */
 .toasts { --toasts-inset: 0.3rem auto auto 50%; translate: -50% }

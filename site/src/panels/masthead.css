@@ -1,4 +1,12 @@
-header { display: flex; flex-wrap: wrap; gap: 0.4rem 1rem; align-items: center; justify-content: space-between; margin-bottom: 0.6rem }
+header {
+  display: flex;
+  flex-wrap: wrap;
+  gap: 0.4rem 1rem;
+  align-items: center;
+  justify-content: space-between;
+  margin-bottom: 0.6rem;
+}
+
 h1 { margin: 0; font-size: 1.6rem }
 .row { --gap: 0.3rem }
 #score { margin: 0 auto 0 0; color: var(--faint-ink); font-weight: 600 }

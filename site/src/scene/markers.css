@@ -7,7 +7,16 @@
 .heart { fill: #e8506e; stroke: #fff; stroke-width: 1.2; animation: pop 0.7s ease-out }
 text { fill: var(--on-tone); font: 700 13px var(--font-sans); text-anchor: middle }
 .cursor { fill: #fff4; stroke: #fff; stroke-width: 0.06; pointer-events: none }
-.label { fill: var(--ink); stroke: var(--sheet); stroke-width: 4; stroke-linejoin: round; paint-order: stroke; font-size: 14px; pointer-events: none }
+
+.label {
+  fill: var(--ink);
+  stroke: var(--sheet);
+  stroke-width: 4;
+  stroke-linejoin: round;
+  paint-order: stroke;
+  font-size: 14px;
+  pointer-events: none;
+}
 
 @keyframes bob { to { translate: 0 -3px } }
 @keyframes pop { 0% { scale: 0 } 50% { scale: 2.2 } }

@@ -1,1 +1,7 @@
-.portrait { flex: none; width: var(--portrait, 2.4rem); height: var(--portrait, 2.4rem); border-radius: 50%; background: #9dbd93 }
+.portrait {
+  flex: none;
+  width: var(--portrait, 2.4rem);
+  height: var(--portrait, 2.4rem);
+  border-radius: 50%;
+  background: #9dbd93;
+}

@@ -13,18 +13,70 @@
 .lamplit { --window: #ffd863 }
 .sky :global(.scenery) { filter: sepia(calc((100% - var(--modern)) * 0.3)) }
 
-.sun { position: absolute; width: 6%; aspect-ratio: 1; translate: -50% -50%; border-radius: 50%; background: #fff6cf; box-shadow: 0 0 28px 12px #fff0b0 }
+.sun {
+  position: absolute;
+  width: 6%;
+  aspect-ratio: 1;
+  translate: -50% -50%;
+  border-radius: 50%;
+  background: #fff6cf;
+  box-shadow: 0 0 28px 12px #fff0b0;
+}
 
-.cloud { position: absolute; top: 27%; left: 5%; width: 13%; height: 4%; border-radius: 1em; background: #fff; opacity: 0.65; animation: drift 50s ease-in-out infinite alternate }
-.cloud::before { content: ""; position: absolute; inset: -75% 35% 0 18%; border-radius: 2em 2em 0 0; background: inherit }
+.cloud {
+  position: absolute;
+  top: 27%;
+  left: 5%;
+  width: 13%;
+  height: 4%;
+  border-radius: 1em;
+  background: #fff;
+  opacity: 0.65;
+  animation: drift 50s ease-in-out infinite alternate;
+}
+
+.cloud::before {
+  content: "";
+  position: absolute;
+  inset: -75% 35% 0 18%;
+  border-radius: 2em 2em 0 0;
+  background: inherit;
+}
+
 .cloud.far { top: 23%; left: 72%; scale: 0.8; animation-duration: 70s }
 
 hgroup { position: absolute; top: 2.2cqw; left: 3cqw; pointer-events: none }
-h2 { margin: 0; font-family: var(--font-heading); font-size: 6.4cqw; line-height: 1; font-variant-numeric: lining-nums tabular-nums }
+
+h2 {
+  margin: 0;
+  font-family: var(--font-heading);
+  font-size: 6.4cqw;
+  line-height: 1;
+  font-variant-numeric: lining-nums tabular-nums;
+}
+
 p { margin: 0; color: var(--ink); font-size: max(0.72rem, 2.1cqw) }
 
-.clock { position: absolute; top: 2.4cqw; right: 2.6cqw; display: flex; gap: 1.4cqw; align-items: center; text-align: right; line-height: 1.15; pointer-events: none }
+.clock {
+  position: absolute;
+  top: 2.4cqw;
+  right: 2.6cqw;
+  display: flex;
+  gap: 1.4cqw;
+  align-items: center;
+  text-align: right;
+  line-height: 1.15;
+  pointer-events: none;
+}
+
 .clock b { display: block; font-size: 1.4em; font-variant-numeric: tabular-nums }
-.clock svg { width: 7cqw; fill: var(--sheet); stroke: var(--ink); stroke-width: 1.6; stroke-linecap: round }
+
+.clock svg {
+  width: 7cqw;
+  fill: var(--sheet);
+  stroke: var(--ink);
+  stroke-width: 1.6;
+  stroke-linecap: round;
+}
 
 @keyframes drift { to { translate: 80% 0 } }
