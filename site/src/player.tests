@@ -1,5 +1,6 @@
 // Steps that the page tests share.
 import test_tabs { BrowserTab, css, open_tab, wait }
+import ./rules/spot { at }
 
 pub fn garden(tab: BrowserTab, tool: Str, plots: [Str]) {
   tab.click(tool)
@@ -31,4 +32,10 @@ pub fn rest_until_evening(tab: BrowserTab) {
   wait(4s)
   while tab.is_visible("Wait for a caller") { tab.click("Wait for a caller") }
   tab.click("Rest until evening")
+}
+
+// Whether a square of this kind lies on the ground at a plot.
+pub fn marks(tab: BrowserTab, selector: Str, plot: Str) -> Bool {
+  (x, y) = (F64(at(plot).column) - 0.5, F64(at(plot).row) - 0.5)
+  tab.count(css("{selector}[x='{x}'][y='{y}']")) == 1
 }

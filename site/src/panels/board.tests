@@ -27,3 +27,15 @@ test "a favor lasts only as long as the thing does, and its notice names the dee
   garden_and_watch(tab, "Fill", ["D3"])
   expect read(tab, ".favors li") == ["Edith ♥"] and read(tab, "#board .blame").is_empty()
 }
+
+test "a deadline turns red for its last two hours, and then the wish is gone for good" {
+  tab = open_paused()
+  tab.store(:local, "week", `{"deeds":[],"now":2220}`)
+  expect read(tab, "#past .clock p") == ["Tuesday 13:00"]
+  expect read(tab, ".due") == ["by 16:00", "by 20:00", "by 20:00"] and read(tab, ".soon").is_empty()
+  garden_and_watch(tab, "Apple", ["C5"])
+  expect read(tab, ".soon") == ["by 16:00"]
+  garden_and_watch(tab, "Apple", ["A2", "A3"])
+  garden_and_watch(tab, "Prune", ["C5"])
+  expect read(tab, ".favors li").has("Amara gave up")
+}

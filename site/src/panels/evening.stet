@@ -109,5 +109,5 @@ table reputation(disappointed: Int, erasures: Int) -> Str {
   0      | _ => "The week is over, and every wish stands. A few people have the oddest dreams."
   1..=4  | _ => "The week is over. Under the trees, they drink to whoever planted all this."
   5..=10 | _ => "The week is over. They say that the old gardener meant well."
-  _      | _ => "The week is over. They say that nothing much was ever planted here."
+  _      | _ => "The week is over. They say that the old gardener was no help to anyone."
 }

@@ -106,3 +106,20 @@ test "a perfect week can be played from start to finish" {
   expect tab.has_text(css("#verdict"), "always been perfect. You erased 0 favors")
   expect tab.count(css("#present .happy")) == 15
 }
+
+test "a poor week gets a poor verdict, and can be played again" {
+  tab = open_paused()
+  garden(tab, "Acorn", ["A4"])
+  garden(tab, "Fell", ["A4"])
+  for day in Day.all {
+    rest_until_evening(tab)
+    if day.next() is some(tomorrow) { tab.click("Begin {tomorrow.title}") }
+  }
+
+  expect read(tab, "#verdict") == [
+    "The week is over. They say that the old gardener was no help to anyone. You erased 1 favor along the way.",
+  ]
+  tab.click("Play again")
+  tab.click("Back to Monday")
+  expect read(tab, "#past .clock p") == ["Monday 08:00"]
+}

@@ -1,5 +1,5 @@
 import test_tabs { css, open_blank_tab, open_tab, wait }
-import ../player { garden, read, shows }
+import ../player { garden, marks, read, shows }
 
 with test_tabs
 
@@ -76,4 +76,15 @@ test "a finger points with one tap, and plants with a second" {
   expect not shows(tab, "past", "C3", "tree")
   tab.tap(css("#plot-C3"))
   expect shows(tab, "past", "C3", "tree") and not shows(tab, "past", "C4", "tree")
+}
+
+test "pointing at a plot shows where the shade, the acorn and the trunk would fall" {
+  tab = open_tab("/")
+  tab.hover(css("#plot-C3"))
+  expect tab.count(css(".reach")) == 8 and marks(tab, ".reach", "B2") and marks(tab, ".drop", "C5")
+  tab.click("Poplar")
+  tab.hover(css("#plot-E7"))
+  expect tab.count(css(".drop")) == 2 and marks(tab, ".drop", "F7") and marks(tab, ".drop", "G7")
+  tab.hover(css("#plot-I7"))
+  expect read(tab, ".label") == ["I7 · grass", "I7 · oak"]
 }

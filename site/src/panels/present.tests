@@ -1,5 +1,5 @@
 import test_tabs { css, wait }
-import ../player { garden, garden_and_watch, open_paused, read, shows }
+import ../player { garden, garden_and_watch, marks, open_paused, read, shows }
 
 with test_tabs
 
@@ -31,7 +31,19 @@ test "the slider shows any year, and cuts a ripple short" {
 test "a pin goes to the year of its event" {
   tab = open_paused()
   garden_and_watch(tab, "Willow", ["C8"])
+  expect (tab.attribute(css(".pin.death"), "style") else "").contains("left: 20%")
   tab.click("In 1947 the willow at C8 died of thirst.")
   expect read(tab, "#present h2") == ["1947"] and shows(tab, "present", "C8", "dead-tree")
   expect read(tab, "#present .label") == ["blown down", "too dry"]
+}
+
+test "shade and water are drawn where they really are" {
+  tab = open_paused()
+  expect tab.attribute(css("#present .running"), "d") == tab.attribute(css("#present .still"), "d")
+  garden(tab, "Acorn", ["A4"])
+  garden_and_watch(tab, "Stone", ["E5", "E3"])
+  expect marks(tab, "#present .shade", "B3") and not marks(tab, "#present .shade", "C3")
+  expect not marks(tab, "#past .shade", "B3")
+  expect tab.attribute(css("#present .still"), "d") == "M4 0h0M4 0v1M4 1h0"
+  expect tab.attribute(css("#present .running"), "d") == ""
 }

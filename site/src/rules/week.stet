@@ -51,7 +51,9 @@ pub fn Week.sleep(edit self) {
 // Goes back to this morning, and forgets the deeds done since.
 pub fn Week.relive_day(edit self) {
   claim @now == (old self).day().dawn()
-  claim every i, deed in old @deeds { if deed.at < @now { @deeds.get(i) == deed } }
+  claim every i, deed in old @deeds {
+    if deed.at < @now { @deeds.get(i) == deed }
+  }
 
   morning = @day().dawn()
   @deeds.truncate(@deeds.find_where(deed => deed.at >= morning) else @deeds.size)

@@ -1,6 +1,6 @@
 import ./action { Action }
 import ./fixtures { answer_to, wish_of }
-import ./replay { present_after }
+import ./replay { present_after, replay }
 import ./spot { at }
 
 fn pleases(asker: Str, actions: [Action]) -> Bool {
@@ -52,3 +52,7 @@ test "a stone is warm only out of the shade" {
 }
 
 test "a ditch that no water reaches isn't a pond" { expect not pleases("Noor", [:dig(at("D8"))]) }
+
+test "a sapling isn't yet a tree to hang a swing from" {
+  expect not wish_of("Mabel").is_met_in(replay(answer_to("Mabel"), years: 24).village)
+}
