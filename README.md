@@ -44,9 +44,11 @@ simulation never panics is only tested.
    granted and the thing is gone. The thing existed just before the deed that's named, and hasn't
    since. A deed is said to have erased a favor exactly when the thing vanished with that deed.
 
-The proofs take the simulation, and the meaning of "exists", as given. These are only tested:
+The proofs take the simulation, and the meanings of "exists" and "in time", as given. These are only
+tested:
 
 - How trees grow and water flows, which deeds are refused, and what counts as shade, a bridge and so on.
+- Which deeds came before a deadline.
 - Putting the board and the ledger together. They're compared with a slow, plain witness over 25
   whole weeks of mischief.
 - The sentence that says *how* a deed undid a favor.

@@ -90,3 +90,10 @@ test "a phone shows both centuries and the tools without scrolling" {
   tools = tab.bounding_box(css(".tools"))
   expect tab.bounding_box(css("#past")).width > 350.0 and tools.y + tools.height <= 760.0
 }
+
+test "the game goes on when the browser can't save it" {
+  tab = open_paused()
+  tab.set_storage_full(true)
+  garden(tab, "Acorn", ["A4", "B9"])
+  expect read(tab, "#journal b").size == 2 and read(tab, "#past .clock b") == ["10:00"]
+}

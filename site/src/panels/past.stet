@@ -10,8 +10,8 @@ import ../scene/projection { ground_plane, standing_on }
 import ../scene/rings { Rings }
 import ../scene/sky { Sky }
 import ../state/game
-import ../state/ripple
 import ../state/hand
+import ../state/ripple
 import ../words/deeds { describe_plot }
 import ../words/tools { Tool }
 
