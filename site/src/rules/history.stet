@@ -12,8 +12,10 @@ pub type History { pub readonly deeds: List<Deed>, presents: List<Village> }
   // No present is ever edited. Each is just what its deeds give.
   claim @presents.size == @deeds.size + 1
   claim every count in 0..@presents.size { @presents[count] == present_with(@deeds, count) }
+  claim every i in 1..@deeds.size { @deeds[i - 1].at < @deeds[i].at }
 
 pub fn History.new(deeds: [Deed]) -> History {
+  require every i in 1..deeds.size { deeds[i - 1].at < deeds[i].at }
   claim result.deeds == deeds
 
   History { deeds, presents: List.filled_by(deeds.size + 1, count => present_with(deeds, count)) }
@@ -26,17 +28,36 @@ pub fn History.present(self) -> Village {
 }
 
 // Whether the thing that was wished for existed after the first `count` deeds.
-spec fn History.existed(self, wish: Wish, count: Int) -> Bool {
+pub spec fn History.existed(self, wish: Wish, count: Int) -> Bool {
   wish.is_met_in(present_with(@deeds, count))
 }
 
-fn History.done_before(self, time: Time) -> Int { @deeds.count(deed => deed.at < time) }
+// Whether someone who watched between two times saw the present that `count` deeds gave. They did
+// if it began before they left, and hadn't been replaced before they came. This says what "in time"
+// means for the claims, so it mustn't share `done_before` with the code.
+spec fn History.was_seen(self, count: Int, from: Time, until: Time) -> Bool {
+  (count == 0 or @deeds[count - 1].at < until)
+    and (count == @deeds.size or @deeds[count].at >= from)
+}
+
+pub spec fn History.existed_when_asked(self, wish: Wish) -> Bool {
+  any count in 0..=@deeds.size {
+    @was_seen(count, wish.asked, wish.asked) and @existed(wish, count)
+  }
+}
 
 // Whether it existed at some moment between the asking and the deadline, within `limit` deeds.
-spec fn History.came_in_time(self, wish: Wish, limit: Int) -> Bool {
-  any count in @done_before(wish.asked)..=@done_before(wish.due) {
-    count <= limit and @existed(wish, count)
+pub spec fn History.came_in_time(self, wish: Wish, limit: Int) -> Bool {
+  any count in 0..=@deeds.size {
+    count <= limit and @was_seen(count, wish.asked, wish.due) and @existed(wish, count)
   }
+}
+
+fn History.done_before(self, time: Time) -> Int {
+  claim 0 <= result <= @deeds.size
+  claim every i, deed in @deeds { (i < result) == (deed.at < time) }
+
+  @deeds.count(deed => deed.at < time)
 }
 
 // Returns how many deeds had been done when the wish was first granted.
@@ -64,8 +85,13 @@ pub fn History.standing(self, wish: Wish, now: Time) -> Standing {
       and every later in deed + 1..=@deeds.size { not @existed(wish, later) }
   }
 
-  // Nobody gives up early, or after getting what they asked for.
-  claim if result == :missed { now >= wish.due and not was_granted }
+  // The board never blames a deed that the journal and the ledger call innocent.
+  claim if result is :erased(deed) { @had_effect(deed, wish, :erased) }
+
+  // People wait from the asking until the deadline, and then give up, unless they got their wish.
+  claim (result == :unasked) == (now < wish.asked)
+  claim (result == :waiting) == (wish.asked <= now < wish.due and not was_granted)
+  claim (result == :missed) == (now >= wish.asked and now >= wish.due and not was_granted)
 
   if now < wish.asked { return :unasked }
   first = @first_granted(wish) else return if now < wish.due { :waiting } else { :missed }
@@ -79,15 +105,24 @@ pub fn History.standing(self, wish: Wish, now: Time) -> Standing {
 
 pub type Effect = granted | erased | restored
 
+// What it means for a deed to have granted a wish, erased a favor or restored one.
+pub spec fn History.had_effect(self, deed: Int, wish: Wish, effect: Effect) -> Bool {
+  began = @deeds[deed].at
+  was_waiting = wish.asked <= began < wish.due and not @came_in_time(wish, deed)
+  was_a_favor = wish.asked <= began and @came_in_time(wish, deed)
+  vanished = @existed(wish, deed) and not @existed(wish, deed + 1)
+  appeared = not @existed(wish, deed) and @existed(wish, deed + 1)
+  match effect {
+    :granted => was_waiting and appeared
+    :erased => was_a_favor and vanished
+    :restored => was_a_favor and appeared
+  }
+}
+
 // Returns what one deed did to one wish, if anything.
 pub fn History.effect(self, deed: Int, wish: Wish) -> Effect? {
   require 0 <= deed < @deeds.size
-  spec was_a_favor = @came_in_time(wish, deed) and @deeds[deed].at >= wish.asked
-  spec vanished = @existed(wish, deed) and not @existed(wish, deed + 1)
-  spec appeared = not @existed(wish, deed) and @existed(wish, deed + 1)
-  claim (result == :erased) == (was_a_favor and vanished)
-  claim (result == :restored) == (was_a_favor and appeared)
-  claim if result == :granted { appeared and @came_in_time(wish, deed + 1) }
+  claim every effect: Effect { (result == effect) == @had_effect(deed, wish, effect) }
 
   first = try @first_granted(wish)
   if @deeds[deed].at < wish.asked or deed + 1 < first { return none }
@@ -104,5 +139,7 @@ pub fn History.effect(self, deed: Int, wish: Wish) -> Effect? {
 
 // Whether the thing was there already when it was asked for.
 pub fn History.was_foreseen(self, wish: Wish) -> Bool {
+  claim result == @existed_when_asked(wish)
+
   wish.is_met_in(@presents[@done_before(wish.asked)])
 }

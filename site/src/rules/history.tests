@@ -36,6 +36,14 @@ test "a deed counts if it's begun before the deadline" {
   expect History([Deed { action, at: lucien.due }]).effect(0, lucien) is none
 }
 
+test "a deed in the very minute of the asking comes after it" {
+  tom = wish_of("Tom")
+  planted_then = monday([(12, poplar)])
+  expect not planted_then.was_foreseen(tom) and planted_then.effect(0, tom) == :granted
+  felled_then = monday([(8, poplar), (12, :fell(at("E7")))])
+  expect felled_then.was_foreseen(tom) and at_dusk("Tom", felled_then) == :erased(1)
+}
+
 test "the blame stays with the deed that did it, whatever comes after" {
   expect at_dusk("Edith", monday([(8, acorn), (9, axe), (10, poplar)])) == :erased(1)
 }
