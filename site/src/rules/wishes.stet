@@ -6,6 +6,7 @@ import ./spot { Area, Spot, area }
 import ./village { Village }
 
 pub data Wish { key asker: Text, plea: Text, need: Need, area: Area, asked: Time, due: Time }
+  where asked < due
 
 pub fn Wish.is_met_in(self, village: Village) -> Bool {
   @area.spots().any(spot => @need.is_at(village, spot))
@@ -137,3 +138,5 @@ pub const wishes: List<Wish> = [
     due: Day.friday.dusk(),
   },
 ]
+
+pub proof fn nobody_asks_twice() { claim wishes.all_distinct(wish => wish.asker) }
