@@ -21,7 +21,41 @@ pub table Need   | title: Str {
 
 const grown_age = 25
 
+// What the claims mean by "the thing really exists". It's kept apart from `is_at` and its helpers
+// on purpose, so that a slip in one can't change both.
+pub spec fn Need.exists(self, village: Village, spot: Spot) -> Bool {
+  plot = village.plot(spot)
+  is_shaded = any near: Spot { village.shades(near, spot, 0) }
+  match (self, plot.cover) {
+    (:shade, _) => is_shaded
+    (:pond, _) => plot.water == :still
+    (:current, _) => plot.water == :running
+    (:log_bridge, _) => plot.water == :running
+      and spot.shifted(-1, 0) is some(root)
+      and village.plot(root).cover is :log(_)
+      and spot.shifted(1, 0) is some(tip)
+      and village.plot(tip).water == :dry
+    (:warm_stone, :stone) => plot.ground == :meadow and not is_shaded
+    (:mossy_stone, :stone) => plot.ground == :meadow and is_shaded
+    (:dead_tree, :dead_tree(_, _)) => true
+    (_, :tree(tree)) => tree.age >= 25 and gift(tree.species, tree.is_pruned) == self
+    else => false
+  }
+}
+
+// What a grown tree is good for, besides its shade.
+spec fn gift(species: Species, is_pruned: Bool) -> Need? {
+  match species {
+    :oak => if is_pruned { :climbing_tree } else { :tall_oak }
+    :apple => if is_pruned { :apples } else { :blossom }
+    :willow => if is_pruned { :withies } else { :weeping_willow }
+    :poplar => none
+  }
+}
+
 pub fn Need.is_at(self, village: Village, spot: Spot) -> Bool {
+  claim result == @exists(village, spot)
+
   plot = village.plot(spot)
   is_shaded = village.shaded_from(spot) is not none
   has_field_stone = plot.cover == :stone and plot.ground == :meadow

@@ -21,13 +21,26 @@ pub fn Spot.index(self) -> Int { @row * side + @column }
 
 // Returns none past the edge of the village.
 pub fn Spot.shifted(self, columns: Int, rows: Int) -> Spot? {
+  claim every spot: Spot {
+    (result == spot) == (spot.column == @column + columns and spot.row == @row + rows)
+  }
+
   Spot { column: try Coordinate.of(@column + columns), row: try Coordinate.of(@row + rows) }
 }
 
 const steps_around = [(-1, -1), (0, -1), (1, -1), (-1, 0), (1, 0), (-1, 1), (0, 1), (1, 1)]
 
+pub spec fn Spot.touches(self, other: Spot) -> Bool {
+  other != self and -1 <= other.column - @column <= 1 and -1 <= other.row - @row <= 1
+}
+
 // The plots that touch this one, by a side or a corner.
 pub fn Spot.neighbors(self) -> List<Spot> {
+  claim every spot in result { @touches(spot) }
+  claim every spot: Spot {
+    if @touches(spot) { result.has(spot) }
+  }
+
   steps_around.filter_map(((columns, rows)) => @shifted(columns, rows))
 }
 
@@ -36,7 +49,16 @@ pub data Area { from: Spot, to: Spot }
 
 pub fn area(from: Str, to: Str) -> Area { Area { from: at(from), to: at(to) } }
 
+pub spec fn Area.has(self, spot: Spot) -> Bool {
+  @from.column <= spot.column <= @to.column and @from.row <= spot.row <= @to.row
+}
+
 pub fn Area.spots(self) -> List<Spot> {
+  claim every spot in result { @has(spot) }
+  claim every spot: Spot {
+    if @has(spot) { result.has(spot) }
+  }
+
   var spots = List<Spot>()
   for row in @from.row..=@to.row {
     for column in @from.column..=@to.column { spots.push(Spot { column, row }) }

@@ -24,6 +24,14 @@ pub fn Tree.height(self) -> Int {
 
 pub fn Tree.casts_shade(self) -> Bool {
   claim if @is_pruned or @species == :apple { not result }
+  claim if not @is_pruned {
+    result == match @species {
+      :oak => @age >= 40
+      :poplar => @age >= 18
+      :willow => @age >= 30
+      :apple => false
+    }
+  }
 
   @height() >= shading_height
 }

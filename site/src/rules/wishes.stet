@@ -9,10 +9,18 @@ pub data Wish { key asker: Text, plea: Text, need: Need, area: Area, asked: Time
   where asked < due
 
 pub fn Wish.is_met_in(self, village: Village) -> Bool {
+  claim result == any spot: Spot { @area.has(spot) and @need.exists(village, spot) }
+
   @area.spots().any(spot => @need.is_at(village, spot))
 }
 
 pub fn Wish.found_in(self, village: Village) -> Spot? {
+  claim if result is some(spot) {
+    @area.has(spot) and @need.exists(village, spot)
+  } else {
+    every spot: Spot { not (@area.has(spot) and @need.exists(village, spot)) }
+  }
+
   @area.spots().first_where(spot => @need.is_at(village, spot))
 }
 
