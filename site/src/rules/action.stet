@@ -34,8 +34,22 @@ pub fn Action.spot(self) -> Spot {
   }
 }
 
+pub spec fn Action.is_allowed(self, village: Village) -> Bool {
+  match self {
+    :plant(_, spot) | :dig(spot) => village.plot(spot) is Plot { ground: :meadow, cover: :bare, .. }
+    :prune(spot) => village.plot(spot).cover is :tree(tree) and not tree.is_pruned
+    :fell(spot) => village.plot(spot).cover is :tree(_)
+    :fill(spot) => village.plot(spot) is Plot { ground: :ditch, cover: :bare, .. }
+    :move_stone(from, to) => village.plot(from).cover == :stone
+      and village.plot(to).cover == :bare
+      and village.plot(to).ground is not :built(_)
+  }
+}
+
 // Returns why this can't be done in the village, or none if it can.
 pub fn Action.refusal(self, village: Village) -> Refusal? {
+  claim (result is none) == @is_allowed(village)
+
   plot = village.plot(@spot())
   match self {
     :plant(_, _) | :dig(_) => if plot.is_channel() { :in_channel } else { obstacle(plot) }
@@ -56,8 +70,32 @@ fn obstacle(plot: Plot) -> Refusal? {
   if plot.ground is :built(_) { :built_on } else if plot.cover != :bare { :occupied } else { none }
 }
 
+// What this makes of the plot on a spot, before the water settles.
+spec fn Action.leaves(self, spot: Spot, plot: Plot) -> Plot {
+  match self {
+    :plant(species, here) if here == spot => Plot { ..plot, cover: :tree(Tree { species }) }
+    :prune(here) if here == spot and plot.cover is :tree(tree) => Plot {
+      ..plot,
+      cover: :tree(Tree { ..tree, is_pruned: true }),
+    }
+    :fell(here) | :move_stone(here, _) if here == spot => Plot { ..plot, cover: :bare }
+    :move_stone(_, here) if here == spot => Plot { ..plot, cover: :stone }
+    :dig(here) if here == spot => Plot { ..plot, ground: :ditch }
+    :fill(here) if here == spot => Plot { ..plot, ground: :meadow }
+    else => plot
+  }
+}
+
 pub fn Action.perform(self, edit village: Village) {
   claim if @refusal(old village) is not none { identical(village, old village) }
+
+  // It does what the journal says that it did, and changes nothing else but the water.
+  claim village.year == old village.year
+  claim if @is_allowed(old village) {
+    every spot: Spot {
+      village.plot(spot).has_land_of(@leaves(spot, (old village).plot(spot)))
+    }
+  }
 
   if @refusal(village) is not none { return }
   match self {

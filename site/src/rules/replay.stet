@@ -5,6 +5,8 @@ import ./growth { Event, century, grow_one_year }
 import ./village { Village }
 
 pub fn past_after(actions: [Action]) -> Village {
+  claim result == gardened(actions)
+
   var village = untouched_village()
   for action in actions { action.perform(edit village) }
   village
@@ -14,9 +16,38 @@ pub fn past_after(actions: [Action]) -> Village {
 pub data Outcome { village: Village, events: List<Event> }
 
 pub fn replay(actions: [Action], years: Int = century) -> Outcome {
+  claim result.village == aged(gardened(actions), years)
+
   var village = past_after(actions), events = List<Event>()
   for _ in 0..years { events += grow_one_year(edit village) }
   Outcome { village, events }
 }
 
-pub fn present_after(actions: [Action]) -> Village { replay(actions).village }
+pub fn present_after(actions: [Action]) -> Village {
+  claim result == aged(gardened(actions), 100)
+
+  replay(actions).village
+}
+
+// What the claims mean by a replay: each action is done once, in order, and then the years pass one
+// at a time. The results are optional because a proof reads a call that doesn't return as none.
+spec fn gardened(actions: [Action]) -> Village? {
+  last = actions.last() else return founded()
+  after_action(try gardened(actions[..actions.size - 1]), last)
+}
+
+spec fn aged(village: Village?, years: Int) -> Village? {
+  if years <= 0 { village } else { a_year_on(try aged(village, years - 1)) }
+}
+
+fn founded() -> Village? { untouched_village() }
+
+fn after_action(take village: Village, action: Action) -> Village? {
+  action.perform(edit village)
+  village
+}
+
+fn a_year_on(take village: Village) -> Village? {
+  _ = grow_one_year(edit village)
+  village
+}

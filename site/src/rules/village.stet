@@ -17,6 +17,11 @@ pub fn Plot.is_channel(self) -> Bool { @ground is :bed | :ditch }
 
 pub fn Plot.is_open_meadow(self) -> Bool { @ground == :meadow and @cover == :bare }
 
+// Whether two plots differ in nothing but their water.
+pub spec fn Plot.has_land_of(self, other: Plot) -> Bool {
+  @ground == other.ground and @cover == other.cover
+}
+
 // The year is counted from the gardener's own, so the present is year 100.
 pub data Village { plots: List<Plot>, year: Int = 0 } where plots.size == plot_count
 

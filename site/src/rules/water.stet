@@ -11,6 +11,9 @@ const downhill = 1
 const uphill = -1
 
 pub fn settle_water(edit village: Village) {
+  claim village.year == old village.year
+  claim every i, plot in village.plots { plot.has_land_of((old village).plots[i]) }
+
   from_spring = distances(village, spring, downhill)
   to_outfall = distances(village, outfall, uphill)
   shortest = from_spring.get(outfall)
