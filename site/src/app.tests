@@ -2,9 +2,9 @@ import json
 import test_tabs { css, open_tab, wait }
 import ./player { garden, open_paused, read }
 import ./rules/action { Action }
-import ./rules/spot { all_spots }
+import ./rules/spot { all_spots, at }
 import ./rules/tree { Species }
-import ./rules/week { Week }
+import ./rules/week { Deed, Week }
 
 with test_tabs
 
@@ -76,6 +76,21 @@ test "a damaged save gives a new week" {
   tab.store(:local, "week", each(`{"deeds":[],"now":99999}`, `{"deeds":[],"now":60}`, "["))
   tab.reload()
   expect read(tab, "#past .clock p") == ["Monday 08:00"]
+}
+
+test "a save with deeds that nobody could have done gives a new week, and is put aside" {
+  tab = open_paused()
+  deeds = [
+    Deed { action: :plant(:oak, at("A1")), at: 480 },
+    Deed { action: :fell(at("D4")), at: 481 },
+  ]
+  forged = `{"now":600,"deeds":` + json.encode(deeds) + "}"
+  tab.store(:local, "week", forged)
+  tab.reload()
+  expect read(tab, "#past .clock p") == ["Monday 08:00"] and read(tab, "#journal b").is_empty()
+  garden(tab, "Acorn", ["A4"])
+  expect read(tab, "#journal b") == ["You planted an acorn at A4."]
+  expect tab.stored(:local, "week.unread") == forged
 }
 
 test "clicking at random breaks nothing" {

@@ -87,6 +87,8 @@ spec fn Action.leaves(self, spot: Spot, plot: Plot) -> Plot {
 }
 
 pub fn Action.perform(self, edit village: Village) {
+  claim never panics
+  claim terminates
   claim if @refusal(old village) is not none { identical(village, old village) }
 
   // It does what the journal says that it did, and changes nothing else but the water.

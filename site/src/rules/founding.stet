@@ -32,7 +32,11 @@ table plot_for(symbol: Str) -> Plot {
   else => Plot {}
 }
 
-pub fn untouched_village() -> Village {
+const village_on_map: Village = read_map()
+
+pub fn untouched_village() -> Village { village_on_map }
+
+fn read_map() -> Village {
   var village = Village { plots: map.words().list().map(plot_for) }
   settle_water(edit village)
   village

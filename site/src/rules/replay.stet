@@ -12,6 +12,27 @@ pub fn past_after(actions: [Action]) -> Village {
   village
 }
 
+// Whether each action could be done in the village that those before it left.
+pub fn are_all_allowed(actions: [Action]) -> Bool {
+  claim never panics
+  claim terminates
+  claim result == every i, action in actions { can_follow(actions[..i], action) }
+
+  var village = untouched_village()
+  for done, action in actions {
+    invariant village == gardened(actions[..done])
+
+    if action.refusal(village) is not none { return false }
+    action.perform(edit village)
+  }
+
+  true
+}
+
+pub spec fn can_follow(earlier: [Action], action: Action) -> Bool {
+  gardened(earlier) is some(village) and action.is_allowed(village)
+}
+
 // A village some years on, with all that happened on the way there.
 pub data Outcome { village: Village, events: List<Event> }
 

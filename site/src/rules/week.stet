@@ -2,16 +2,26 @@
 import json { Json }
 import ./action { Action, Refusal }
 import ./clock { Day, Time, day_of, hour }
-import ./replay { past_after }
+import ./replay { are_all_allowed, past_after }
 
 pub data Deed { action: Action, at: Time }
 pub Deed is Json
 
-pub fn actions_of(deeds: [Deed]) -> List<Action> { deeds.map(deed => deed.action) }
+// A deed takes an hour, or what's left of the day.
+fn Deed.end(self) -> Int { min(@at + hour, day_of(@at).dusk()) }
 
+pub fn actions_of(deeds: [Deed]) -> List<Action> {
+  claim result.size == deeds.size and every i, deed in deeds { result[i] == deed.action }
+
+  deeds.map(deed => deed.action)
+}
+
+// Only a week that could have been played is a Week. A save may have been written by hand, so it's
+// tested against these claims as it's read.
 pub type Week { pub readonly deeds: List<Deed>, pub readonly now: Time }
-  claim every deed in @deeds { deed.at < @now }
-  claim every i in 1..@deeds.size { @deeds[i - 1].at < @deeds[i].at }
+  claim every deed in @deeds { deed.at < deed.end() <= @now }
+  claim every i in 1..@deeds.size { @deeds[i - 1].end() <= @deeds[i].at }
+  claim are_all_allowed(actions_of(@deeds))
 
 pub Week is Json
 

@@ -49,3 +49,44 @@ test "a saved week can't have deeds from its own future" {
   expect json.try_decode<Week>(saved) == week
   expect json.try_decode<Week>(saved.replace(`"now":540`, `"now":480`)) is none
 }
+
+// Whether a save is read, if it has deeds begun at these minutes.
+fn loads(deeds: [(Int, Action)], now: Int) -> Bool {
+  listed = json.encode(deeds.map(((minute, action)) => Deed { action, at: minute }))
+  json.try_decode<Week>(`{"deeds":` + listed + `,"now":` + "{now}}") is not none
+}
+
+test "a saved week can't have a deed that would have been refused" {
+  axe = Action.fell(at("C3"))
+  expect loads([(480, acorn), (540, axe), (600, acorn)], 660)
+  expect not loads([(480, :plant(:oak, at("A1")))], 660)
+  expect not loads([(480, acorn), (540, :fell(at("D4")))], 660)
+  expect not loads([(480, axe), (540, acorn)], 660)
+  expect not loads([(480, acorn), (540, acorn)], 660)
+}
+
+test "a saved week gives each deed its hour, or what was left of the day" {
+  expect loads([(480, acorn), (540, ditch)], 600)
+  expect not loads([(480, acorn), (each(480, 481, 539), ditch)], 600)
+  expect not loads([(540, acorn), (480, ditch)], 600)
+  expect not loads([(480, acorn), (540, ditch)], 599)
+  expect loads([(1199, acorn)], 1200)
+  expect not loads([(1200, acorn)], 1920)
+}
+
+type Step = act(Action) | wait(minutes: u8) | rest | sleep | relive_day
+
+test "any week that's played can be saved and read again" (steps: List<Step>) {
+  var week = Week()
+  for step in steps {
+    match step {
+      :act(action) => _ = week.act(action)
+      :wait(minutes) => week.wait_until(week.now + minutes)
+      :rest => week.wait_until(week.day().dusk())
+      :sleep => week.sleep()
+      :relive_day => week.relive_day()
+    }
+
+    expect json.try_decode<Week>(json.encode(week)) == week
+  }
+}
