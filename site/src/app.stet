@@ -12,6 +12,10 @@ import ./panels/toolshed { Toolshed }
 import ./state/game
 import ./state/keys
 
+// No handler forgets deeds without asking first.
+claim before game.relive_day() { dialog.confirm returned true }
+claim before game.start_over() { dialog.confirm returned true }
+
 view Page() {
   <main class="light" on.keydown={keys.press(event)}>
     <Masthead/>

@@ -2,7 +2,7 @@
 import json { Json }
 import ./action { Action, Refusal }
 import ./clock { Day, Time, day_of, hour }
-import ./replay { are_all_allowed, past_after }
+import ./replay { are_all_allowed, can_follow, past_after }
 
 pub data Deed { action: Action, at: Time }
 pub Deed is Json
@@ -33,7 +33,10 @@ pub fn Week.is_evening(self) -> Bool { @now == @day().dusk() }
 
 // Adds a deed, which takes an hour or what's left of the day. If it can't be done, returns why.
 pub fn Week.act(edit self, action: Action) -> Refusal? {
+  spec is_light = old @now < (old self).day().dusk()
+  claim (result is none) == (is_light and can_follow(actions_of(old @deeds), action))
   claim if result is none { @deeds == old @deeds + [Deed { action, at: old @now }] }
+  claim if result is none { @now == min(old @now + 60, (old self).day().dusk()) }
   claim if result is not none { identical(self, old self) }
 
   if @is_evening() { return :too_dark }
@@ -47,6 +50,7 @@ pub fn Week.act(edit self, action: Action) -> Refusal? {
 // The clock stops at dusk, so that no evening goes by unread.
 pub fn Week.wait_until(edit self, time: Int) {
   claim @deeds == old @deeds and @now >= old @now
+  claim @now == time.clamp(old @now, (old self).day().dusk())
 
   if time > @now { @now = min(time, @day().dusk()) }
 }
@@ -54,6 +58,11 @@ pub fn Week.wait_until(edit self, time: Int) {
 // Goes from an evening to the next morning, if there is one.
 pub fn Week.sleep(edit self) {
   claim @deeds == old @deeds and @now >= old @now
+  claim if (old self).is_evening() and (old self).day() != :friday {
+    @now == old @now + 12 * hour
+  } else {
+    @now == old @now
+  }
 
   if @is_evening() and @day().next() is some(tomorrow) { @now = tomorrow.dawn() }
 }
@@ -61,6 +70,7 @@ pub fn Week.sleep(edit self) {
 // Goes back to this morning, and forgets the deeds done since.
 pub fn Week.relive_day(edit self) {
   claim @now == (old self).day().dawn()
+  claim @deeds.is_prefix_of(old @deeds)
   claim every i, deed in old @deeds {
     if deed.at < @now { @deeds.get(i) == deed }
   }
