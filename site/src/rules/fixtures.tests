@@ -1,5 +1,9 @@
+import random
 import ./action { Action }
-import ./spot { at }
+import ./founding { untouched_village }
+import ./spot { Spot, all_spots, at }
+import ./tree { Species }
+import ./village { Village }
 import ./wishes { Wish, wishes }
 
 pub fn wish_of(asker: Str) -> Wish {
@@ -24,4 +28,29 @@ pub table answer_to(asker: Str) -> List<Action> {
   "Sam"       => [:plant(:poplar, at("D1"))]
   "Rosa"      => [:plant(:apple, at("B1"))]
   else        => []
+}
+
+// All that the gardener could do on one spot.
+pub fn deeds_on(spot: Spot, village: Village) -> List<Action> {
+  stones = all_spots.filter(from => village.plot(from).cover == :stone)
+  tried = Species.all.map(species => Action.plant(species, spot)) + [:prune(spot), :fell(spot), :dig(spot), :fill(spot)] + stones.map(from => Action.move_stone(from, spot))
+  tried.filter(action => action.refusal(village) is none)
+}
+
+pub fn any_deed(edit dice: random.Rng, village: Village) -> Action {
+  loop {
+    choices = deeds_on(all_spots[dice.below(all_spots.size)], village)
+    if not choices.is_empty() { return choices[dice.below(choices.size)] }
+  }
+}
+
+pub fn random_deeds(edit dice: random.Rng, count: Int) -> List<Action> {
+  var village = untouched_village(), actions = List<Action>()
+  for _ in 0..count {
+    action = any_deed(edit dice, village)
+    action.perform(edit village)
+    actions.push(action)
+  }
+
+  actions
 }
