@@ -34,23 +34,27 @@ pub type Fate =
 // sowed, whichever it was.
 pub fn Change.fate(self, spot: Spot) -> Fate {
   claim if result == :felled { @action == :fell(spot) }
-  claim if result == :pruned { @action == :prune(spot) }
+  claim if result == :pruned {
+    @action == :prune(spot) and @before.village.plot(spot).cover is not :dead_tree(_, _)
+  }
+
   claim if result is :killed(end) | :rotted_away(end) {
     end.spot == spot and @after.events.has(end)
   }
 
   claim if result is :spared(end) { end.spot == spot and @before.events.has(end) }
 
-  old_death = standing_death(@before, spot)
+  stood_dead = @before.village.plot(spot).cover is :dead_tree(_, _)
   var born = 0
   if sowing_year(@before, spot) is not none {
     born = sowing_year(@after, spot) else return :never_sprouted
   } else if @action == :fell(spot) {
     return :felled
-  } else if @action == :prune(spot) and old_death is none {
+  } else if @action == :prune(spot) and not stood_dead {
     return :pruned
   }
 
+  old_death = @before.events.last_where(event => stood_dead and ends_tree(event, spot))
   new_end = @after.events.first_where(event => event.year >= born and ends_tree(event, spot))
   match (new_end, old_death) {
     (some(end), some(_)) if end.what is :died(_) => :rotted_away(end)
@@ -62,12 +66,6 @@ pub fn Change.fate(self, spot: Spot) -> Fate {
 
 fn ends_tree(event: Event, spot: Spot) -> Bool {
   event.spot == spot and event.what is :died(_) | :crushed(_)
-}
-
-// Returns how the tree died, if a dead one stands on the spot.
-fn standing_death(outcome: Outcome, spot: Spot) -> Event? {
-  if outcome.village.plot(spot).cover is not :dead_tree(_, _) { return none }
-  outcome.events.last_where(event => ends_tree(event, spot))
 }
 
 fn sowing_year(outcome: Outcome, spot: Spot) -> Int? {

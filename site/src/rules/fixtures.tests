@@ -33,7 +33,9 @@ pub table answer_to(asker: Str) -> List<Action> {
 // All that the gardener could do on one spot.
 pub fn deeds_on(spot: Spot, village: Village) -> List<Action> {
   stones = all_spots.filter(from => village.plot(from).cover == :stone)
-  tried = Species.all.map(species => Action.plant(species, spot)) + [:prune(spot), :fell(spot), :dig(spot), :fill(spot)] + stones.map(from => Action.move_stone(from, spot))
+  tried = Species.all.map(species => Action.plant(species, spot))
+    + [:prune(spot), :fell(spot), :dig(spot), :fill(spot)]
+    + stones.map(from => Action.move_stone(from, spot))
   tried.filter(action => action.refusal(village) is none)
 }
 

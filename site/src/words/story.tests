@@ -1,11 +1,12 @@
 import ../rules/fixtures { answer_to, wish_of }
 import ../rules/spot { at }
 
-// Grants a wish, does these things, and explains the last of them.
-fn why(asker: Str, then: [Action]) -> Text? {
-  actions = answer_to(asker) + then
+fn why_last(asker: Str, actions: [Action]) -> Text? {
   explain_loss(actions, actions.size - 1, wish_of(asker))
 }
+
+// Grants a wish, does these things, and explains the last of them.
+fn why(asker: Str, then: [Action]) -> Text? { why_last(asker, answer_to(asker) + then) }
 
 expect why("Amara", [:plant(:poplar, at("D6"))])
   == "In 1964 the apple at C5 died in the shade of the poplar at D6."
@@ -19,11 +20,58 @@ expect why("Tom", [:move_stone(at("E5"), at("F4"))]) == "The water no longer rea
 expect why("Tom", [:move_stone(at("E5"), at("F8"))]) == "The water at F7 no longer runs."
 expect why("Tom", [:dig(at("G7"))]) == "The log’s far end now lies in water."
 expect why("Mr. Finch", [:plant(:willow, at("D2"))]) == "The tree at D2 now shades C1."
+
+expect why("Tom", [:plant(:poplar, at("C7"))])
+  == "In 2007 the poplar at E7 was crushed by the poplar from C7."
+
+expect why("Noor", [
+  :dig(at("D9")), :dig(at("E9")), :dig(at("E7")), :move_stone(at("D7"), at("E8")), :dig(at("D7")),
+  :move_stone(at("E5"), at("F8")),
+]) == "The brook now rushes through D8."
+
 expect why("Edith", [:fell(at("A4"))]) is none
+expect why("Tom", [:prune(at("E7"))]) is none
 
 test "a favor can hang on a tree's daughter" {
   actions = [Action.plant(:oak, at("C4")), :prune(at("C4"))]
   expect explain_loss(actions, 1, wish_of("Ms. Vale")) == "The oak at C6 never sprouted."
+}
+
+test "a dead tree is lost if it lives on, or dies too soon" {
+  garden = answer_to("Greta") + answer_to("Kenji")
+  expect why_last("Kenji", garden + [:plant(:poplar, at("I9"))])
+    == "The willow at H7 never died in the shade of the oak at I8, and is still in leaf."
+  expect why_last("Kenji", garden + [:prune(at("H7"))])
+    == "In 1986 the willow at H7 died in the shade of the oak at I8. Nothing is left of it."
+  expect why_last("Kenji", garden + [:fell(at("H7"))]) is none
+}
+
+test "a deed that does two kinds of harm is blamed for both" {
+  expect why("Dr. Osei", [:move_stone(at("E5"), at("E2"))])
+    == "The stone is gone from E5. In 1947 the willow at E4 died of thirst."
+  expect why("Dr. Osei", [:move_stone(at("D7"), at("E2"))])
+    == "In 1947 the willow at E4 died of thirst."
+  expect why("Dr. Osei", [:move_stone(at("E5"), at("A2"))]) is none
+}
+
+test "all of the trees that gave shade are accounted for" {
+  acorn = Action.plant(:oak, at("C2"))
+  expect why_last("Edith", [acorn, :fell(at("C2"))])
+    == "The tree at C2 is gone. The oak at C4 never sprouted."
+  expect why_last("Edith", [acorn, :prune(at("C2"))])
+    == "The tree at C2 now stays low. The oak at C4 never sprouted."
+}
+
+test "the death of another tree on the same plot isn't the reason" {
+  garden = [
+    Action.move_stone(at("E5"), at("D5")), :plant(:oak, at("C3")), :plant(:willow, at("C5")),
+  ]
+  expect why_last("Dr. Osei", garden) == "The oak at C5 never sprouted."
+}
+
+test "an oak that comes a generation later is too young to give shade" {
+  expect why_last("Ms. Vale", [:plant(:oak, at("C2")), :plant(:oak, at("C4")), :fell(at("C4"))])
+    == "The oak at C6 only sprouted in 1997, and is too young."
 }
 
 test "a deed's consequences leave out what would have happened anyway" {

@@ -1,0 +1,113 @@
+// Why a thing that was there before a deed isn't there after it.
+import ./action { Action }
+import ./fate { Change }
+import ./need { Need }
+import ./spot { Spot }
+import ./village { Village, Water }
+
+// Something that the thing can't do without, and has lost.
+pub type Loss = stone | sun(to: Spot) | water(now: Water) | dry_bank | tree(Spot)
+
+// Whether the tree that grew on `root` gives the thing on `spot` its shade, its log or its very
+// self.
+spec fn leans_on(need: Need, spot: Spot, root: Spot, village: Village) -> Bool {
+  match need {
+    :shade | :mossy_stone => village.shades(root, spot, 0)
+    :log_bridge => spot.shifted(-1, 0) == root and village.plot(root).cover is :log(_)
+    :pond | :current | :warm_stone => false
+    else => root == spot and need.exists(village, spot)
+  }
+}
+
+pub spec fn Loss.is_real(self, need: Need, spot: Spot, before: Village, after: Village) -> Bool {
+  plot = after.plot(spot)
+  match self {
+    :stone =>
+      need is :warm_stone | :mossy_stone and (plot.cover != :stone or plot.ground != :meadow)
+    :sun(near) => need == :warm_stone and after.shades(near, spot, 0)
+    :water(now) => need is :pond | :current | :log_bridge
+      and now == plot.water
+      and now != before.plot(spot).water
+    :dry_bank =>
+      need == :log_bridge and spot.shifted(1, 0) is some(bank) and after.plot(bank).water != :dry
+    :tree(root) => leans_on(need, spot, root, before)
+      and every other: Spot { not leans_on(need, spot, other, after) }
+  }
+}
+
+pub fn losses(need: Need, spot: Spot, before: Village, after: Village) -> List<Loss> {
+  proved require need.exists(before, spot)
+  claim every loss in result { loss.is_real(need, spot, before, after) }
+  claim every loss: Loss {
+    if loss.is_real(need, spot, before, after) { result.has(loss) }
+  }
+
+  // Nothing vanishes without a reason, and nothing that's still there is mourned.
+  claim result.is_empty() == need.exists(after, spot)
+
+  plot = after.plot(spot)
+  var found = List<Loss>()
+  if need is :warm_stone | :mossy_stone and not (plot.cover == :stone and plot.ground == :meadow) {
+    found.push(:stone)
+  }
+
+  if need is :pond | :current | :log_bridge and plot.water != before.plot(spot).water {
+    found.push(:water(plot.water))
+  }
+
+  match need {
+    :shade | :mossy_stone => if after.shaded_from(spot) is none {
+      found += shade_trees(before, spot).map(root => Loss.tree(root))
+    }
+    :warm_stone => found += shade_trees(after, spot).map(near => Loss.sun(near))
+    :log_bridge => {
+      if spot.shifted(-1, 0) is some(root) and after.plot(root).cover is not :log(_) {
+        found.push(:tree(root))
+      }
+
+      if spot.shifted(1, 0) is some(bank) and after.plot(bank).water != :dry {
+        found.push(:dry_bank)
+      }
+    }
+    :pond | :current => {}
+    :climbing_tree | :tall_oak | :apples | :blossom | :weeping_willow | :withies
+      | :dead_tree => if not need.is_at(after, spot) { found.push(:tree(spot)) }
+  }
+
+  found
+}
+
+fn shade_trees(village: Village, spot: Spot) -> List<Spot> {
+  claim every near in result { village.shades(near, spot, 0) }
+  claim every near: Spot {
+    if village.shades(near, spot, 0) { result.has(near) }
+  }
+
+  spot.neighbors().filter(near => village.tree(near) is some(tree) and tree.casts_shade())
+}
+
+// Whether the action laid hands on the thing's own stone or tree. Pruning doesn't count for a dead
+// tree, since it isn't plain why that should matter.
+pub spec fn speaks_for_itself(action: Action, need: Need, spot: Spot, before: Village) -> Bool {
+  match action {
+    :move_stone(from, _) => need is :warm_stone | :mossy_stone and from == spot
+    :fell(root) => leans_on(need, spot, root, before)
+    :prune(root) => leans_on(need, spot, root, before) and need != :dead_tree
+    :plant(_, _) | :dig(_) | :fill(_) => false
+  }
+}
+
+// Whether naming the deed tells of this loss already.
+pub fn Loss.goes_without_saying(self, spot: Spot, change: Change) -> Bool {
+  claim every need: Need {
+    if result and @is_real(need, spot, change.before.village, change.after.village) {
+      speaks_for_itself(change.action, need, spot, change.before.village)
+    }
+  }
+
+  match self {
+    :stone => change.action is :move_stone(from, _) and from == spot
+    :tree(root) => change.fate(root) is :felled | :pruned
+    :sun(_) | :water(_) | :dry_bank => false
+  }
+}
