@@ -95,6 +95,10 @@ const contested_gardens: List<List<Action>> = [
   [:plant(:willow, at("I9"))],
   // Two oaks rot at D9, one after the other.
   [:move_stone(at("D7"), at("D1")), :dig(at("E9")), :plant(:oak, at("D5")), :plant(:oak, at("D9"))],
+  // The same, but for the ditch that would rot them.
+  [:move_stone(at("D7"), at("D1")), :plant(:oak, at("D5")), :plant(:oak, at("D9"))],
+  // A willow dies of thirst at I9, and then an oak dies there of shade.
+  [:move_stone(at("H9"), at("D1")), :plant(:oak, at("H9")), :plant(:willow, at("I9"))],
   // The oak kills the willow just late enough to leave it standing.
   [:plant(:willow, at("D2")), :plant(:oak, at("C2"))],
   // An oak sprouts where the old poplar fell.

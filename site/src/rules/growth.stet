@@ -39,6 +39,18 @@ pub fn grow_one_year(edit village: Village) -> List<Event> {
 
 // Returns what is slowly killing this tree, if anything is.
 pub fn ailment(village: Village, spot: Spot, tree: Tree) -> Ailment? {
+  spec is_too_wet = tree.species == :oak and village.is_damp(spot)
+  spec is_too_dry = tree.species == :willow and not village.is_damp(spot)
+  claim match result {
+    some(:wet_roots) => is_too_wet
+    some(:thirst) => is_too_dry
+    some(:shade(rival, species)) =>
+      village.shades(rival, spot, tree.height()) and village.tree(rival)?.species == species
+    none => not is_too_wet
+      and not is_too_dry
+      and every near: Spot { not village.shades(near, spot, tree.height()) }
+  }
+
   if tree.species.soil == :dry and village.is_damp(spot) { return :wet_roots }
   if tree.species.soil == :damp and not village.is_damp(spot) { return :thirst }
   rival = try village.shaded_from(spot, height: tree.height())

@@ -1,4 +1,7 @@
+import random
+import ./fixtures { random_deeds }
 import ./founding { untouched_village }
+import ./replay { past_after }
 import ./spot { at }
 
 const oak = Tree { species: :oak }
@@ -81,4 +84,49 @@ test "dead trees and logs rot away" {
   expect village.plot(at("E7")).cover == :log(80)
   _ = pass(edit village, 1)
   expect village.plot(at("E7")).cover == :bare
+}
+
+test "a falling poplar crushes a pruned tree too" {
+  expect story_of([("E7", poplar), ("G7", Tree { ..willow, is_pruned: true })])
+    .has((80, at("G7"), :crushed(at("E7"))))
+}
+
+test "a tree recovers once its shade is gone" {
+  // The old poplar shades the apple tree for nine years, and the oak starts afresh in year 40.
+  trees = [("C8", apple), ("D8", Tree { ..poplar, age: 70 }), ("B9", oak)]
+  expect story_of(trees) == [(10, at("D8"), :fell), (59, at("C8"), :died(:shade(at("B9"), :oak)))]
+}
+
+test "a dying oak still drops its acorn" {
+  expect story_of([("D3", Tree { ..oak, age: 20 })])[..2]
+    == [(15, at("D5"), :sprouted(at("D3"))), (20, at("D3"), :died(:wet_roots))]
+}
+
+test "no tree comes or goes without an event, and the years move no stone or water" (seed: u32) {
+  var dice = random.new(seed)
+  var village = past_after(random_deeds(edit dice, dice.below(61)))
+  for year in 1..=century {
+    last_year = copy village
+    events = grow_one_year(edit village)
+    expect village.year == year and events.all(event => event.year == year)
+    for spot in all_spots {
+      (was, now) = (last_year.plot(spot), village.plot(spot))
+      expect (now.ground, now.water, now.cover == :stone)
+        == (was.ground, was.water, was.cover == :stone)
+      told = events.filter(event => event.spot == spot)
+      expect match (was.cover, now.cover, told) {
+        (:tree(young), :tree(older), []) => older
+          == Tree { ..young, age: young.age + 1, years_ailing: older.years_ailing }
+        (:tree(tree), :dead_tree(_, since), [event]) =>
+          event.what is :died(_) and event.species == tree.species and since == year
+        (:tree(tree), :log(_) | :bare, [event]) => event.species == tree.species
+          and (event.what == :fell or (event.what is :crushed(_) and now.cover == :bare))
+        (:tree(_), _, _) => false
+        (_, :tree(tree), [event]) =>
+          event.what is :sprouted(_) and tree.species == :oak and tree.age == 0
+        (_, _, []) => now.cover == was.cover or now.cover == :bare
+        else => false
+      }
+    }
+  }
 }

@@ -1,4 +1,6 @@
+import random
 import ./founding { untouched_village }
+import ./spot { area }
 import ./village { Water }
 
 fn reshaped(dug: [Str], dammed: [Str]) -> Village {
@@ -42,4 +44,34 @@ test "a dam with no way round leaves a pond above it, and a dry bed below" {
 
 test "a stone on the spring dries everything" {
   expect reshaped([], ["E1"]).plots.all(plot => plot.water == :dry)
+}
+
+// A slow, plain model: every way that a drop could go from the end of this one, never doubling
+// back.
+fn ways_on(village: Village, way: List<Spot>) -> List<List<Spot>> {
+  here = way[way.size - 1]
+  plot = village.plot(here)
+  if plot.ground is not :bed | :ditch or plot.cover == :stone { return [] }
+  steps = [(-1, 0), (1, 0), (0, 1)].filter_map(((columns, rows)) => here.shifted(columns, rows))
+  [way] + steps.filter(next => not way.has(next)).flat_map(next => ways_on(village, way + [next]))
+}
+
+test "water runs on the shortest ways out, and lies wherever else a drop can get to" (seed: u32) {
+  var dice = random.new(seed), village = untouched_village()
+  for spot in area("D1", "H9").spots() {
+    edit plot = village.plot(spot)
+    if plot.is_open_meadow() and dice.below(2) == 0 { plot.ground = :ditch }
+    if plot.is_channel() and dice.below(12) == 0 { plot.cover = :stone }
+  }
+
+  settle_water(edit village)
+  ways = ways_on(village, [at("E1")])
+  ways_out = ways.filter(way => way.last() == at("F9"))
+  fewest_steps = ways_out.map(way => way.size).min()
+  for spot in all_spots {
+    is_wet = ways.any(way => way.last() == spot)
+    is_running = ways_out.any(way => fewest_steps == way.size and way.has(spot))
+    expect village.plot(spot).water
+      == if is_running { Water.running } else if is_wet { :still } else { :dry }
+  }
 }
