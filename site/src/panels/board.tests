@@ -1,5 +1,5 @@
 import test_tabs { css }
-import ../player { garden_and_watch, open_paused, read, shows }
+import ../player { garden_and_watch, open_paused, read, rest_until_evening, shows }
 
 with test_tabs
 
@@ -38,4 +38,26 @@ test "a deadline turns red for its last two hours, and then the wish is gone for
   garden_and_watch(tab, "Apple", ["A2", "A3"])
   garden_and_watch(tab, "Prune", ["C5"])
   expect read(tab, ".favors li").has("Amara gave up")
+}
+
+test "a heart is drawn only for a favor that stands, and its owner stands by the thing" {
+  tab = open_paused()
+  garden_and_watch(tab, "Acorn", ["A4", "B9"])
+  garden_and_watch(tab, "Prune", ["B9"])
+  expect tab.count(css("#present .heart")) == 2 and shows(tab, "present", "B9", "happy")
+  garden_and_watch(tab, "Fell", ["A4"])
+  expect tab.count(css("#present .heart")) == 1 and read(tab, ".bubble") == ["Edith?", "Tom!"]
+}
+
+test "the next day, an erased favor still names its own deed, below those who are waiting" {
+  tab = open_paused()
+  garden_and_watch(tab, "Acorn", ["A4"])
+  garden_and_watch(tab, "Fell", ["A4"])
+  rest_until_evening(tab)
+  tab.click("Begin Tuesday")
+  garden_and_watch(tab, "Apple", ["C5"])
+  expect read(tab, ".notice h3") == ["Amara: apples at B5–D6", "Edith: shade at B3"]
+  expect read(tab, "#board .blame")
+    == ["Erased on Monday at 09:00, when you felled the tree at A4."]
+  expect tab.count(css("#present .villager")) == 2
 }

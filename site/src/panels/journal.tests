@@ -1,5 +1,5 @@
 import test_tabs { css, wait }
-import ../player { garden, garden_and_watch, open_paused, read }
+import ../player { garden, garden_and_watch, open_paused, read, rest_until_evening }
 
 with test_tabs
 
@@ -29,4 +29,22 @@ test "news is announced once, and not again after a reload" {
   tab.reload()
   wait(1s)
   expect tab.count(css(".toast")) == 0
+}
+
+test "when two deeds' ripples arrive together, the news blames the guilty one" {
+  tab = open_paused()
+  garden_and_watch(tab, "Acorn", ["A4"])
+  garden_and_watch(tab, "Fell", ["A4", "H1"])
+  expect tab.is_visible("Edith’s favor was erased when you felled the tree at A4.")
+}
+
+test "someone who gives up is announced at once, and the evening says when it was" {
+  tab = open_paused()
+  tab.store(:local, "week", `{"deeds":[],"now":2340}`)
+  tab.reload()
+  garden_and_watch(tab, "Acorn", ["A4"])
+  expect tab.is_visible("Amara gave up waiting.")
+  rest_until_evening(tab)
+  expect read(tab, "#missed p")
+    == ["They waited until 16:00.", "They waited until 20:00.", "They waited until 20:00."]
 }

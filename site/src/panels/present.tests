@@ -47,3 +47,13 @@ test "shade and water are drawn where they really are" {
   expect tab.attribute(css("#present .still"), "d") == "M4 0h0M4 0v1M4 1h0"
   expect tab.attribute(css("#present .running"), "d") == ""
 }
+
+test "the score and the evening wait for the last ripple" {
+  tab = open_paused()
+  tab.store(:local, "week", `{"deeds":[],"now":1080}`)
+  garden(tab, "Acorn", ["A4", "B9"])
+  expect read(tab, "#score") == ["♥ 0 of 15 wishes"] and read(tab, "#tally").is_empty()
+  wait(5s)
+  expect read(tab, "#score") == ["♥ 1 of 15 wishes"]
+  expect read(tab, "#tally") == ["Favors standing tonight: 1 of 3"]
+}
