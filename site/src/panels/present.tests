@@ -57,3 +57,15 @@ test "the score and the evening wait for the last ripple" {
   expect read(tab, "#score") == ["♥ 1 of 15 wishes"]
   expect read(tab, "#tally") == ["Favors standing tonight: 1 of 3"]
 }
+
+test "if another tab starts over during a ripple, no new deed is blamed for an old loss" {
+  (first, second) = (open_paused(), open_paused())
+  garden_and_watch(first, "Acorn", ["A4"])
+  garden_and_watch(first, "Fell", ["A4"])
+  garden(first, "Apple", ["C5"])
+  second.click("Start over")
+  second.click("Back to Monday")
+  garden(first, "Apple", ["B1", "C1"])
+  expect read(first, "#board .blame") == []
+  expect read(first, ".notice h3") == ["Edith: shade at B3"] and read(first, ".due") == ["by 20:00"]
+}

@@ -3,19 +3,26 @@ import ../rules/action { Action, Refusal }
 import ../rules/growth { century }
 import ../rules/ledger { Request }
 import ../rules/replay { replay }
+import ../rules/week { Deed }
 import ./game
 
 const milliseconds_per_year = 28.0
 
 pub var year = century
 
-// The requests as they stood before the deed that's on its way.
-var old_news: List<Request>? = none
+// The requests as they stood before the deed that's on its way, which is the last of `deeds`.
+data OldNews { requests: List<Request>, deeds: List<Deed> }
+
+var old_news: OldNews? = none
 
 pub live is_traveling = @old_news is not none
 
-// The present doesn't hear of a deed until its ripple gets there.
-pub live requests = @old_news else game.requests
+// The present doesn't hear of a deed until its ripple gets there. But if another tab has gone back
+// in the meantime, the old requests would blame whichever deeds have taken the old ones' places.
+pub live requests = match @old_news {
+  some(news) if game.deeds.starts_with(news.deeds) => news.requests
+  else => game.requests
+}
 
 pub live village = if @year == century {
   game.history.present()
@@ -39,7 +46,7 @@ pub fn look_at(chosen: Int) {
 action travel(before: List<Request>) {
   restart if running
 
-  @old_news = before
+  @old_news = OldNews { requests: before, deeds: game.deeds }
   @year = if Window.matches_media("(prefers-reduced-motion: reduce)") { century } else { 0 }
   start = await Window.next_frame()
   while @year < century {
