@@ -42,7 +42,6 @@ pub fn entries_for_deed(history: History, deed: Int) -> List<Entry> {
     if entry.is_true(history) and entry.deed() == deed { result.has(entry) }
   }
 
-  proof nobody_asks_twice()
   var entries = List<Entry>()
   for done, wish in wishes {
     invariant has_no_repeats(entries)

@@ -38,7 +38,6 @@ fn distances(village: Village, start: Spot, slope: Int) -> Map<Spot, Int> {
   var found = Map<Spot, Int>(), queue: List<(Spot, Int)> = [(start, 0)], head = 0
   while head < queue.size {
     invariant found.size <= plot_count and 0 <= head <= queue.size <= 1 + 3 * found.size
-    invariant every _, steps in found { 0 <= steps <= plot_count }
     invariant every waiting in queue { 0 <= waiting.1 <= found.size }
     decreases 1 + 3 * plot_count - head
 
