@@ -26,32 +26,59 @@ between, and its pins mark what happened. The Almanac has the laws of trees and 
 - An erased favor has no deadline, and can be restored on any day.
 - There's no undo. Mend a mistake with another deed, or live the day again from its evening.
 - The years stay 1927 and 2027 all week, so only a deed can change the present.
-- The week is saved in the browser, and shared by its tabs.
+- The week is saved in the browser, and shared by its tabs. A save that's damaged, or that couldn't
+  have been played, gives a new week, and is put aside under the key "week.unread".
 
 ## The rules that it keeps
 
-These are proved, in site/src/rules/history.stet and week.stet, for calls that return. That the
-simulation never panics is only tested.
+These are proved, for calls that return. The claims are in site/src/rules, but for one in
+words/story.stet and two in app.stet.
 
 1. **The present is recomputed from the ordered list of deeds.** Every present that a wish is judged
-   by equals a replay of the deeds done until then, so the same list gives the same village. Acting
-   adds just that deed to the end, or changes nothing if it's refused. Waiting and sleeping change no
-   deed, and living a day again keeps the deeds of the days before.
+   by is the untouched village, with each deed until then done once and in order, and then a hundred
+   years of growth. So the same list gives the same village. A deed does what it says to its own
+   plots, and changes nothing else in 1927 but the water.
 2. **A request is met only while the thing exists.** It stands as granted exactly when it was
-   answered in time and the thing is in the present now. Nobody gives up before their deadline, or
-   after getting their wish.
+   answered in time and the thing is on one of its plots now. Someone who hasn't been answered waits
+   from the asking until the deadline, and then gives up.
 3. **Every erased favor names the deed that undid it.** A favor stands as erased exactly when it was
    granted and the thing is gone. The thing existed just before the deed that's named, and hasn't
-   since. A deed is said to have erased a favor exactly when the thing vanished with that deed.
+   since. A deed is said to have erased a favor exactly when the thing vanished with that deed, and
+   likewise for granting a wish and restoring a favor.
+4. **The board and the ledger tell all.** The list of requests has everyone who has asked, each
+   standing as above. An evening's ledger has each of that day's grants, erasures, restorations and
+   missed deadlines, once and in order of time, and nothing else.
+5. **An erased favor has real reasons.** They're exactly what the thing needed and has lost, on the
+   plot where it was found: its stone, its sun, its water, a dry bank or its trees. There's always at
+   least one. They go unsaid only if the deed felled or pruned the thing's own tree, or carried off
+   its own stone. What became of a lost tree is only tested.
+6. **A week holds only deeds that could have been done.** Each was allowed after those before it, and
+   had its hour or the rest of its day. A deed is refused exactly when it's dark or its plots don't
+   suit it. Acting adds just that deed to the end, or changes nothing if it's refused. Waiting and
+   sleeping change no deed and skip no evening, and living a day again keeps just the deeds of the
+   days before. That, and starting over, happen only after a yes in a dialog, if pages behave as
+   Stet's model of them says.
 
-The proofs take the simulation, and the meanings of "exists" and "in time", as given. These are only
-tested:
+The claims have their own definitions of "exists" (`Need.exists`), "in time" (`History.was_seen`) and
+"allowed" (`Action.is_allowed`), and the code is proved to agree with them. Keep those apart from it.
 
-- How trees grow and water flows, which deeds are refused, and what counts as shade, a bridge and so on.
-- Which deeds came before a deadline.
-- Putting the board and the ledger together. They're compared with a slow, plain witness over 25
-  whole weeks of mischief.
-- The sentence that says *how* a deed undid a favor.
+These are checked as the page runs:
+
+- A save is checked against rule 6 whenever it's read. So a change to the map, or to what's allowed,
+  can make old saves unreadable.
+- A history's deeds are in order of time, a deed that's asked about is in the list, and a village has
+  81 plots.
+
+These are only tested:
+
+- What a year of growth does, and that it never panics. Which ailment a tree has is proved. In random
+  gardens, each year's events are compared with what changed.
+- Where the water goes, which is compared with a slow, plain model.
+- Whether a lost tree died, lived on, sprouted late or never did. That's compared with a witness who
+  looks at the village every year.
+- The count of erasures in Friday's verdict. It, the board and the ledger are compared with another
+  witness, over 25 whole weeks of mischief.
+- The map, the wishes, the hours of each day, and the wording of every sentence.
 - All that the page draws and does, including a perfect week played from start to finish. During a
   ripple, which takes about three seconds, the board is dimmed, and it and the score still show the
   present from before the deed.
