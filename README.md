@@ -61,6 +61,8 @@ words/story.stet and two in app.stet.
 
 The claims have their own definitions of "exists" (`Need.exists`), "in time" (`History.was_seen`) and
 "allowed" (`Action.is_allowed`), and the code is proved to agree with them. Keep those apart from it.
+They still share a few small helpers with the code, which are only tested: finding a spot's plot, a
+tree's height, and the day that a time falls in.
 
 These are checked as the page runs:
 
