@@ -1,5 +1,8 @@
+import json
 import test_tabs { open_tab, wait }
 import ../player { garden, garden_and_watch, open_paused, read, rest_until_evening }
+import ../rules/clock { Day, Time }
+import ../rules/spot { at }
 
 with test_tabs
 
@@ -22,4 +25,47 @@ test "a tab that missed the start of a new week doesn't run its Monday down" {
   tab.store(:local, "week", `{"deeds":[],"now":480}`, is_heard: false)
   wait(3s)
   expect read(tab, "#past .clock p") == ["Monday 08:02"]
+}
+
+fn saved_week(acorn: Str, now: Time) -> Text {
+  var played = Week()
+  _ = played.act(:plant(:oak, at(acorn)))
+  while played.now < now {
+    played.sleep()
+    played.wait_until(now)
+  }
+
+  json.encode(played)
+}
+
+// Every way to move the clock without a deed, with an hour when it's offered.
+const ways_to_pass_time: List<(Int, List<Text>)> = [
+  (9, ["Resume"]),
+  (9, ["Wait for a caller"]),
+  (14, ["Rest until evening"]),
+  (20, ["Begin Wednesday"]),
+  (20, ["Live Tuesday again", "Go back"]),
+]
+
+test "a tab moves the clock of the week that it shows, and of no other" {
+  set_time_limit(120s)
+  (o_clock, buttons) = ways_to_pass_time[each(0..ways_to_pass_time.size)]
+  time = Day.tuesday.at(o_clock)
+  shown = saved_week("A4", time)
+  newest = each(
+    shown,
+    saved_week("B9", time),
+    saved_week("A4", Day.monday.at(9)),
+    saved_week("A4", Day.monday.dusk()),
+    saved_week("A4", Day.thursday.at(9)),
+    saved_week("A4", Day.thursday.dusk()),
+  )
+
+  tab = open_paused()
+  tab.store(:local, "week", shown)
+  tab.store(:local, "week", newest, is_heard: false)
+  for button in buttons { tab.click(button) }
+  wait(1.5s)
+  was_changed = tab.stored(:local, "week") != newest
+  expect was_changed == (newest == shown)
 }
