@@ -13,7 +13,7 @@ import ./state/game
 import ./state/keys
 
 // No handler forgets deeds without asking first.
-claim before game.relive_day() { dialog.confirm returned true }
+claim before game.relive_day(_) { dialog.confirm returned true }
 claim before game.start_over() { dialog.confirm returned true }
 
 view Page() {

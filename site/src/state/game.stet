@@ -31,14 +31,25 @@ pub fn set_reading(is_open: Bool) { @is_reading = is_open }
 
 pub fn act(action: Action) -> Refusal? { @saved.change(it => it.act(action)) }
 
-pub fn rest() {
-  until = @next_caller else @week.day().dusk()
-  @saved.change(it => it.wait_until(until))
+// Another tab may have changed the week since it was `seen`, and a choice that suited one week
+// could cost a whole day of another. Returns whether the change was made.
+fn change_if_still(seen: Week, change: pure fn(edit Week)) -> ignorable Bool {
+  @saved.change(it => {
+    if it != seen { return false }
+    change(edit it)
+    true
+  })
 }
 
-pub fn begin_next_day() { @saved.change(it => it.sleep()) }
+pub fn rest() {
+  until = @next_caller else @week.day().dusk()
+  change_if_still(@week, it => it.wait_until(until))
+}
 
-pub fn relive_day() { @saved.change(it => it.relive_day()) }
+pub fn begin_next_day() { change_if_still(@week, it => it.sleep()) }
+
+// Returns false if the week has moved on from that evening.
+pub fn relive_day(evening: Week) -> Bool { change_if_still(evening, it => it.relive_day()) }
 
 pub fn start_over() { @saved.set(Week()) }
 
@@ -48,9 +59,8 @@ task run_clocks {
   run while not @is_paused and not @is_reading and not @week.is_evening()
   restart on @now
 
-  next_minute = @now + 1
   loop {
     await sleep(1s)
-    if Window.is_visible() { @saved.change(it => it.wait_until(next_minute)) }
+    if Window.is_visible() { change_if_still(@week, it => it.wait_until(it.now + 1)) }
   }
 }

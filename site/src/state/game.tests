@@ -16,6 +16,7 @@ test "a yes to living Monday again doesn't forget Tuesday's deeds" {
   first.click("Go back")
   expect read(second, "#journal b")
     == ["You planted an apple pip at C5.", "You planted an acorn at A4."]
+  expect first.is_visible("The week has moved on in another tab, so nothing was undone.")
 }
 
 test "a tab that missed the start of a new week doesn't run its Monday down" {

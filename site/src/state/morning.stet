@@ -1,5 +1,6 @@
 // The three ways to come to a new morning.
 import widgets/dialog
+import widgets/toasts
 import ../rules/growth { century }
 import ./game
 import ./hand
@@ -13,13 +14,17 @@ pub fn begin_next_day() {
 pub action relive_day() {
   skip if running
 
+  evening = copy game.week
   if await dialog.confirm(
     "Go back to this morning?",
     detail: "Today’s deeds will never have been done.",
     accept: "Go back",
   ) {
-    game.relive_day()
-    wake_up()
+    if game.relive_day(evening) {
+      wake_up()
+    } else {
+      toasts.show("The week has moved on in another tab, so nothing was undone.", kind: :warning)
+    }
   }
 }
 
