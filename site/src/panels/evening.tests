@@ -1,4 +1,4 @@
-import test_tabs { BrowserTab, css, wait }
+import test_tabs { BrowserTab, css, open_tab, wait }
 import ../player { garden, open_paused, read, rest_until_evening, shows }
 import ../rules/action { Action }
 import ../rules/clock { day_of }
@@ -122,4 +122,13 @@ test "a poor week gets a poor verdict, and can be played again" {
   tab.click("Play again")
   tab.click("Back to Monday")
   expect read(tab, "#past .clock p") == ["Monday 08:00"]
+}
+
+test "dusk doesn't bury the question about starting over" {
+  tab = open_tab("/")
+  tab.store(:local, "week", `{"deeds":[],"now":1195}`)
+  tab.click("Start over")
+  wait(10s)
+  tab.click("Cancel")
+  expect tab.is_visible("Monday evening")
 }
