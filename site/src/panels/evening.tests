@@ -132,3 +132,21 @@ test "dusk doesn't bury the question about starting over" {
   tab.click("Cancel")
   expect tab.is_visible("Monday evening")
 }
+
+test "however the evening comes, its ledger waits for any dialog that's open" {
+  (opener, closer) = each(("Start over", "Cancel"), ("Almanac", "Close"))
+  tab = open_paused()
+  tab.store(:local, "week", `{"deeds":[],"now":1195}`)
+  is_by_last_deed = each(true, false)
+  if is_by_last_deed { garden(tab, "Acorn", ["A4"]) }
+  tab.click(opener)
+  if not is_by_last_deed { tab.store(:local, "week", `{"deeds":[],"now":1200}`) }
+  wait(10s)
+  expect read(tab, "#past .clock b") == ["20:00"] and tab.count(css("dialog")) == 1
+  tab.click(closer)
+  expect tab.is_focused(css("#evening-title"))
+
+  // Once it has been put down, it stays down.
+  for button in ["Look around", opener, closer] { tab.click(button) }
+  expect tab.count(css("dialog")) == 0
+}
