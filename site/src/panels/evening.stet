@@ -11,10 +11,16 @@ import ../words/deeds { describe_action }
 import ../words/needs { describe_wish }
 import ./board { Blame }
 
-// The ledger opens by itself, and can be put down to look at the village.
+// The ledger opens by itself once no other dialog is open, and can be put down to look at the
+// village.
 pub view Evening() {
-  var is_open = true
+  var is_open = false
   live day = game.week.day()
+
+  task open_in_turn {
+    await until not morning.is_asking and not game.is_reading
+    @is_open = true
+  }
 
   <button class="primary" on.click={@is_open = true}>
     <Icon name={icons.moon}/>"Open the ledger"

@@ -6,6 +6,8 @@ import ./game
 import ./hand
 import ./ripple
 
+pub live is_asking = relive_day.running or start_over.running
+
 pub fn begin_next_day() {
   game.begin_next_day()
   wake_up()
