@@ -69,3 +69,20 @@ test "if another tab starts over during a ripple, no new deed is blamed for an o
   expect read(first, "#board .blame") == []
   expect read(first, ".notice h3") == ["Edith: shade at B3"] and read(first, ".due") == ["by 20:00"]
 }
+
+test "a run of quick deeds hides neither an erased favor nor a new caller" {
+  tab = open_paused()
+  garden_and_watch(tab, "Acorn", ["A4"])
+  garden(tab, "Fell", ["A4"])
+  for plot in ["B1", "C1", "D1", "A2"] {
+    wait(2s)
+    garden(tab, "Apple", [plot])
+  }
+
+  expect read(tab, "#score") == ["♥ 0 of 15 wishes"]
+  expect read(tab, ".notice h3") == [
+    "Pip: a tree to climb at B7–C9",
+    "Tom: a log across the brook at F6–F7",
+    "Edith: shade at B3",
+  ]
+}
