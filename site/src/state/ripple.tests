@@ -1,0 +1,35 @@
+import random
+import test_tabs { css, wait }
+import ../player { garden, garden_and_watch, open_paused, read }
+
+with test_tabs
+
+test "at any pace, the board is behind by no more than the deed that's on its way" {
+  set_time_limit(120s)
+  var dice = random.new(each(0..3))
+  tab = open_paused()
+  for o_clock in 8..14 {
+    // Edith's oak is planted and felled by turns.
+    is_planting = o_clock % 2 == 0
+    garden(tab, if is_planting { "Acorn" } else { "Fell" }, ["A4"])
+    pause = [0s, 1s, 2s, 5s][dice.below(4)]
+    wait(pause)
+
+    has_landed = pause == 5s
+    heard_until = if has_landed { o_clock + 1 } else { o_clock }
+    expect tab.count(css(".notice, .favors li")) == [8, 9, 12].count(asked => asked <= heard_until)
+    expect read(tab, ".favors li").has("Edith ♥") == (is_planting == has_landed)
+  }
+}
+
+test "the board lags within the week that the deed was done in, even if the tab hadn't seen it" {
+  tab = open_paused()
+  garden_and_watch(tab, "Apple", ["B1", "C1"])
+  innocent_week = tab.stored(:local, "week") else ""
+  tab.store(:local, "week", none)
+  garden_and_watch(tab, "Acorn", ["A4"])
+  garden_and_watch(tab, "Fell", ["A4"])
+  tab.store(:local, "week", innocent_week, is_heard: each(true, false))
+  garden(tab, "Apple", ["C5"])
+  expect read(tab, "#journal b").size == 3 and read(tab, "#board .blame") == []
+}
