@@ -31,10 +31,10 @@ test "news is announced once, and not again after a reload" {
   expect tab.count(css(".toast")) == 0
 }
 
-test "when two deeds' ripples arrive together, the news blames the guilty one" {
+test "when a second deed cuts a ripple short, the news blames the guilty one" {
   tab = open_paused()
   garden_and_watch(tab, "Acorn", ["A4"])
-  garden_and_watch(tab, "Fell", ["A4", "H1"])
+  garden(tab, "Fell", ["A4", "H1"])
   expect tab.is_visible("Edith’s favor was erased when you felled the tree at A4.")
 }
 

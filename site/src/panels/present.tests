@@ -51,7 +51,7 @@ test "shade and water are drawn where they really are" {
 test "the score and the evening wait for the last ripple" {
   tab = open_paused()
   tab.store(:local, "week", `{"deeds":[],"now":1080}`)
-  garden(tab, "Acorn", ["A4", "B9"])
+  garden(tab, "Acorn", ["B9", "A4"])
   expect read(tab, "#score") == ["♥ 0 of 15 wishes"] and read(tab, "#tally").is_empty()
   wait(5s)
   expect read(tab, "#score") == ["♥ 1 of 15 wishes"]
@@ -67,7 +67,8 @@ test "if another tab starts over during a ripple, no new deed is blamed for an o
   second.click("Back to Monday")
   garden(first, "Apple", ["B1", "C1"])
   expect read(first, "#board .blame") == []
-  expect read(first, ".notice h3") == ["Edith: shade at B3"] and read(first, ".due") == ["by 20:00"]
+  expect read(first, ".notice h3") == ["Edith: shade at B3", "Pip: a tree to climb at B7–C9"]
+  expect read(first, ".due") == ["by 20:00", "by 20:00"]
 }
 
 test "a run of quick deeds hides neither an erased favor nor a new caller" {

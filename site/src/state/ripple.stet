@@ -17,10 +17,10 @@ var old_news: OldNews? = none
 
 pub live is_traveling = @old_news is not none
 
-// The present doesn't hear of a deed until its ripple gets there. But if another tab has gone back
-// in the meantime, the old requests would blame whichever deeds have taken the old ones' places.
+// The present doesn't hear of a deed until its ripple gets there, or the deeds change again. Old
+// requests that outlived their deeds would blame whichever had taken their places.
 pub live requests = match @old_news {
-  some(news) if game.deeds.starts_with(news.deeds) => news.requests
+  some(news) if game.deeds == news.deeds => news.requests
   else => game.requests
 }
 
@@ -31,9 +31,9 @@ pub live village = if @year == century {
 }
 
 pub fn act(action: Action) -> Refusal? {
-  before = copy @requests
+  news = OldNews { requests: game.requests, deeds: game.deeds + [Deed { action, at: game.now }] }
   refusal = game.act(action)
-  if refusal is none { travel(before) }
+  if refusal is none { travel(news) }
   refusal
 }
 
@@ -43,10 +43,10 @@ pub fn look_at(chosen: Int) {
   @year = chosen
 }
 
-action travel(before: List<Request>) {
+action travel(news: OldNews) {
   restart if running
 
-  @old_news = OldNews { requests: before, deeds: game.deeds }
+  @old_news = news
   @year = if Window.matches_media("(prefers-reduced-motion: reduce)") { century } else { 0 }
   start = await Window.next_frame()
   while @year < century {
