@@ -62,6 +62,24 @@ test "all of the trees that gave shade are accounted for" {
     == "The tree at C2 now stays low. The oak at C4 never sprouted."
 }
 
+test "a thing that stood on several plots is accounted for on each" {
+  willows = [Action.plant(:willow, at("D1")), :plant(:willow, at("D3"))]
+  expect why_last("Lucien", willows + [:plant(:poplar, at("C2"))])
+    == "In 1964 the willow at D1 died in the shade of the poplar at C2. "
+      + "In 1964 the willow at D3 died in the shade of the poplar at C2."
+
+  // Each stone has a willow of its own.
+  expect why("Dr. Osei", [
+    :move_stone(at("D7"), at("E6")), :plant(:willow, at("E7")), :move_stone(at("E6"), at("E2")),
+  ])
+    == "In 1947 the willow at E4 died of thirst. The stone is gone from E6. "
+      + "In 1947 the willow at E7 died of thirst."
+
+  // Two stones share a willow, whose death is told once.
+  expect why("Dr. Osei", [:move_stone(at("D7"), at("D5")), :move_stone(at("E5"), at("E2"))])
+    == "In 1947 the willow at E4 died of thirst. The stone is gone from E5."
+}
+
 test "the death of another tree on the same plot isn't the reason" {
   garden = [
     Action.move_stone(at("E5"), at("D5")), :plant(:oak, at("C3")), :plant(:willow, at("C5")),
