@@ -1,5 +1,6 @@
 // The village's notice board: what people are waiting for, and the favors done so far.
 import ../rules/clock { clock_text, day_of, hour }
+import ../rules/fate { Change }
 import ../rules/ledger { Request }
 import ../rules/wishes { Wish }
 import ../scene/markers { mood }
@@ -74,14 +75,14 @@ view Hint(wish: Wish) {
 // Names the deed that erased a favor, and says how it did.
 pub view Blame(wish: Wish, deed: Int) {
   live culprit = game.deeds.get(deed)
-  live reason = if @culprit is none { none } else { explain_loss(game.actions, deed, wish) }
+  live reason = if @culprit is none { "" } else { explain_loss(Change(game.actions, deed), wish).join(" ") }
 
   if @culprit is some(culprit) {
     when = "{day_of(culprit.at).title} at {clock_text(culprit.at)}"
     <p class="blame">
       "Erased on {when}, when you "
       <strong>{describe_action(culprit.action)}</strong>
-      ". {@reason else ""}"
+      ". {@reason}"
     </p>
   }
 }

@@ -4,6 +4,7 @@ import ./fate { Change }
 import ./need { Need }
 import ./spot { Spot }
 import ./village { Village, Water }
+import ./wishes { Wish }
 
 // Something that the thing can't do without, and has lost.
 pub type Loss = stone | sun(to: Spot) | water(now: Water) | dry_bank | tree(Spot)
@@ -35,7 +36,7 @@ pub spec fn Loss.is_real(self, need: Need, spot: Spot, before: Village, after: V
   }
 }
 
-pub fn losses(need: Need, spot: Spot, before: Village, after: Village) -> List<Loss> {
+fn losses(need: Need, spot: Spot, before: Village, after: Village) -> List<Loss> {
   proved require need.exists(before, spot)
   claim every loss in result { loss.is_real(need, spot, before, after) }
   claim every loss: Loss {
@@ -84,6 +85,43 @@ fn shade_trees(village: Village, spot: Spot) -> List<Spot> {
   }
 
   spot.neighbors().filter(near => village.tree(near) is some(tree) and tree.casts_shade())
+}
+
+// A loss, with the plot where the thing that suffered it stood.
+pub data Reason { spot: Spot, loss: Loss }
+
+pub spec fn Reason.is_real(self, wish: Wish, change: Change) -> Bool {
+  wish.area.has(@spot)
+    and wish.need.exists(change.before.village, @spot)
+    and @loss.is_real(wish.need, @spot, change.before.village, change.after.village)
+}
+
+// All that a deed took from the thing that was wished for, on every plot where it stood.
+pub fn reasons(wish: Wish, change: Change) -> List<Reason> {
+  claim every reason in result { reason.is_real(wish, change) }
+  claim every reason: Reason {
+    if reason.is_real(wish, change) { result.has(reason) }
+  }
+
+  claim if wish.is_met_in(change.before.village) and not wish.is_met_in(change.after.village) {
+    not result.is_empty()
+  }
+
+  (before, after) = (change.before.village, change.after.village)
+  places: List<Spot> = if wish.found_in(before) is some(first) { [first] } else { [] }
+  var found = List<Reason>()
+  for done, spot in places {
+    invariant every reason in found { reason.is_real(wish, change) }
+    invariant every reason: Reason {
+      if reason.is_real(wish, change) and places[..done].has(reason.spot) { found.has(reason) }
+    }
+
+    invariant done == 0 or wish.need.exists(after, places[0]) or not found.is_empty()
+
+    found += losses(wish.need, spot, before, after).map(loss => Reason { spot, loss })
+  }
+
+  found
 }
 
 // Whether the action laid hands on the thing's own stone or tree. Pruning doesn't count for a dead

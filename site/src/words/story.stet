@@ -3,8 +3,8 @@ import ../rules/action { Action }
 import ../rules/clock { calendar_year }
 import ../rules/fate { Change, Fate }
 import ../rules/growth { Event }
-import ../rules/loss { Loss, losses, speaks_for_itself }
-import ../rules/replay { present_after, replay }
+import ../rules/loss { Reason, reasons, speaks_for_itself }
+import ../rules/replay { replay }
 import ../rules/spot { Spot }
 import ../rules/wishes { Wish }
 
@@ -29,32 +29,37 @@ fn predicate(event: Event) -> Text {
   }
 }
 
-// Says how a deed came to erase a favor. Returns none if the deed speaks for itself, as when the
-// very tree was felled. If the thing was in several places, this tells of the one where its asker
-// stood.
-pub fn explain_loss(actions: [Action], deed: Int, wish: Wish) -> Text? {
-  require 0 <= deed < actions.size
-  spec before = present_after(actions[..deed])
-  spec after = present_after(actions[..deed + 1])
-  claim if result is none and wish.is_met_in(before) and not wish.is_met_in(after) {
-    wish.found_in(before) is some(place)
-      and speaks_for_itself(actions[deed], wish.need, place, before)
+// Says how a deed came to erase a favor, in a sentence for each thing that was lost. There are none
+// if the deed speaks for itself, as when the very tree was felled.
+pub fn explain_loss(change: Change, wish: Wish) -> List<Text> {
+  claim every sentence in result {
+    any reason: Reason {
+      reason.is_real(wish, change) and sentence == describe_loss(reason, change)
+    }
   }
 
-  change = Change(actions, deed)
-  spot = try wish.found_in(change.before.village)
-  lost = losses(wish.need, spot, change.before.village, change.after.village)
-  prove if not wish.is_met_in(after) {
-    lost.size > 0 and lost[0].is_real(wish.need, spot, before, after)
+  claim every reason: Reason {
+    if reason.is_real(wish, change) {
+      if result.is_empty() {
+        speaks_for_itself(change.action, wish.need, reason.spot, change.before.village)
+      } else {
+        result.has(describe_loss(reason, change))
+      }
+    }
   }
 
-  if lost.all(loss => loss.goes_without_saying(spot, change)) { return none }
-  lost.map(loss => describe_loss(loss, spot, change)).join(" ")
+  lost = reasons(wish, change)
+  if lost.all(reason => reason.loss.goes_without_saying(reason.spot, change)) { return [] }
+
+  // Two plots can have lost the same tree.
+  var sentences = List<Text>()
+  for reason in lost { sentences.push_unique(describe_loss(reason, change)) }
+  sentences
 }
 
-fn describe_loss(loss: Loss, spot: Spot, change: Change) -> Text {
-  place = spot.name()
-  match loss {
+fn describe_loss(reason: Reason, change: Change) -> Text {
+  place = reason.spot.name()
+  match reason.loss {
     :stone => "The stone is gone from {place}."
     :sun(near) => "The tree at {near.name()} now shades {place}."
     :water(:dry) => "The water no longer reaches {place}."

@@ -2,7 +2,8 @@ import ../rules/fixtures { answer_to, wish_of }
 import ../rules/spot { at }
 
 fn why_last(asker: Str, actions: [Action]) -> Text? {
-  explain_loss(actions, actions.size - 1, wish_of(asker))
+  sentences = explain_loss(Change(actions, actions.size - 1), wish_of(asker))
+  if sentences.is_empty() { none } else { sentences.join(" ") }
 }
 
 // Grants a wish, does these things, and explains the last of them.
@@ -34,7 +35,7 @@ expect why("Tom", [:prune(at("E7"))]) is none
 
 test "a favor can hang on a tree's daughter" {
   actions = [Action.plant(:oak, at("C4")), :prune(at("C4"))]
-  expect explain_loss(actions, 1, wish_of("Ms. Vale")) == "The oak at C6 never sprouted."
+  expect why_last("Ms. Vale", actions) == "The oak at C6 never sprouted."
 }
 
 test "a dead tree is lost if it lives on, or dies too soon" {
