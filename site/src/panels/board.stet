@@ -75,7 +75,11 @@ view Hint(wish: Wish) {
 // Names the deed that erased a favor, and says how it did.
 pub view Blame(wish: Wish, deed: Int) {
   live culprit = game.deeds.get(deed)
-  live reason = if @culprit is none { "" } else { explain_loss(Change(game.actions, deed), wish).join(" ") }
+  live reason = if @culprit is none {
+    ""
+  } else {
+    explain_loss(Change(game.actions, deed), wish).join(" ")
+  }
 
   if @culprit is some(culprit) {
     when = "{day_of(culprit.at).title} at {clock_text(culprit.at)}"

@@ -108,7 +108,7 @@ pub fn reasons(wish: Wish, change: Change) -> List<Reason> {
   }
 
   (before, after) = (change.before.village, change.after.village)
-  places: List<Spot> = if wish.found_in(before) is some(first) { [first] } else { [] }
+  places = wish.area.spots().filter(spot => wish.need.is_at(before, spot))
   var found = List<Reason>()
   for done, spot in places {
     invariant every reason in found { reason.is_real(wish, change) }

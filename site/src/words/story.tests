@@ -28,7 +28,7 @@ expect why("Tom", [:plant(:poplar, at("C7"))])
 expect why("Noor", [
   :dig(at("D9")), :dig(at("E9")), :dig(at("E7")), :move_stone(at("D7"), at("E8")), :dig(at("D7")),
   :move_stone(at("E5"), at("F8")),
-]) == "The brook now rushes through D8."
+]) == "The brook now rushes through D8. The brook now rushes through D9."
 
 expect why("Edith", [:fell(at("A4"))]) is none
 expect why("Tom", [:prune(at("E7"))]) is none
