@@ -88,3 +88,21 @@ test "pointing at a plot shows where the shade, the acorn and the trunk would fa
   tab.hover(css("#plot-I7"))
   expect read(tab, ".label") == ["I7 · grass", "I7 · oak"]
 }
+
+test "a finger that has been elsewhere has to aim again" {
+  tab = open_blank_tab()
+  tab.add_touch_screen()
+  tab.visit("/")
+  for target in [css("#plot-C3"), "Pause", css("#plot-C3")] { tab.tap(target) }
+  expect read(tab, "#journal b") == [] and read(tab, "#past .label") == ["C3 · tap again"]
+}
+
+test "Enter doesn't garden one plot while another is marked" {
+  tab = open_tab("/")
+  tab.focus(css("#plot-C3"))
+  tab.hover(css("#plot-B8"))
+  tab.press("enter")
+  expect read(tab, "#journal b") == [] and read(tab, "#past .label") == ["C3 · grass"]
+  tab.press("enter")
+  expect read(tab, "#journal b") == ["You planted an acorn at C3."]
+}
