@@ -1,0 +1,38 @@
+import random
+import test_tabs { css, open_blank_tab, wait }
+import ../player { read }
+
+with test_tabs
+
+test "a tap or a key gardens exactly when its own plot is the one that's marked" {
+  set_time_limit(120s)
+  var dice = random.new(each(0..2))
+  tab = open_blank_tab()
+  tab.add_touch_screen()
+  tab.set_reduced_motion(true)
+  tab.visit("/")
+  for _ in 0..30 {
+    plot = ["C3", "C8"][dice.below(2)]
+    target = css("#plot-{plot}")
+    mark = read(tab, "#past .label").join("")
+    var is_meant = false
+    match dice.below(6) {
+      0 => tab.hover(target)
+      1 => tab.tap(css("h1"))
+      2 | 3 => {
+        is_meant = mark == "{plot} · tap again"
+        tab.tap(target)
+      }
+      else => if tab.is_focused(target) {
+        is_meant = mark.starts_with(plot)
+        tab.press(["enter", "space"][dice.below(2)])
+      } else {
+        tab.focus(target)
+      }
+    }
+
+    deeds = read(tab, "#journal b").join("")
+    expect deeds == if is_meant { "You planted an acorn at {plot}." } else { "" }
+    if is_meant { tab.store(:local, "week", none) }
+  }
+}
