@@ -60,7 +60,7 @@ view Plots() {
         }
         on.blur={if hand.cursor == spot { hand.point_at(none) }}
         on.pointerdown={@is_finger = event.touch}
-        on.click={if @is_finger { hand.tap(spot) } else { hand.use_on(spot) }}
+        on.click={if @is_finger { hand.tap(spot) } else { hand.click(spot) }}
         on.keydown={press(event, spot)}
       />
     }
@@ -69,7 +69,7 @@ view Plots() {
 
 fn press(event: KeyEvent, spot: Spot) {
   match event.key {
-    "Enter" | " " => if not event.repeat { hand.use_on(spot) }
+    "Enter" | " " => if not event.repeat { hand.press(spot) }
     "ArrowLeft" => focus(spot.shifted(-1, 0))
     "ArrowRight" => focus(spot.shifted(1, 0))
     "ArrowUp" => focus(spot.shifted(0, -1))

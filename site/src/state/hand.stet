@@ -8,8 +8,8 @@ import ./ripple
 pub var tool = Tool.acorn
 pub var cursor: Spot? = none
 pub var refusal: Refusal? = none
+pub var awaits_second_tap = false
 var lifted: Spot? = none
-var tapped: Spot? = none
 
 // A stone only moves when it's set down, so one that's still in the air at dusk stays where it was.
 pub live carried: Spot? = match @lifted {
@@ -25,7 +25,7 @@ task empty_hands {
 
 pub fn put_back() {
   @lifted = none
-  @tapped = none
+  @awaits_second_tap = false
   @refusal = none
 }
 
@@ -35,24 +35,31 @@ pub fn choose(chosen: Tool) {
 }
 
 pub fn point_at(spot: Spot?) {
-  if spot is not none and spot != @cursor { @refusal = none }
+  if spot == @cursor { return }
+  if spot is not none { @refusal = none }
   @cursor = spot
+  @awaits_second_tap = false
+}
+
+pub fn click(spot: Spot) {
+  point_at(spot)
+  use_on(spot)
 }
 
 // A finger can't hover, and the plots are small, so the first tap only points.
 pub fn tap(spot: Spot) {
   point_at(spot)
-  if @tapped == spot {
-    @tapped = none
-    use_on(spot)
-  } else {
-    @tapped = spot
-  }
+  if @awaits_second_tap { use_on(spot) } else { @awaits_second_tap = true }
 }
 
-pub live awaits_second_tap = @tapped is not none and @tapped == @cursor
+// The mouse may have taken the cursor away from the plot that has the focus. Then a key only brings
+// it back.
+pub fn press(spot: Spot) {
+  if @cursor == spot { use_on(spot) } else { point_at(spot) }
+}
 
-pub fn use_on(spot: Spot) {
+fn use_on(spot: Spot) {
+  @awaits_second_tap = false
   if @carried == spot {
     put_back()
   } else if action_on(spot) is some(action) {
