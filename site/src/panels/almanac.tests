@@ -25,3 +25,11 @@ test "the keys that it lists work" {
   tab.press("?")
   expect tab.is_visible("The gardener’s almanac")
 }
+
+test "P pauses the game even if it's held down" {
+  tab = open_tab("/")
+  tab.key_down("p")
+  tab.key_repeat("p")
+  tab.key_up("p")
+  expect tab.is_visible("Resume")
+}

@@ -106,3 +106,10 @@ test "Enter doesn't garden one plot while another is marked" {
   tab.press("enter")
   expect read(tab, "#journal b") == ["You planted an acorn at C3."]
 }
+
+test "a double click sets a stone down, and doesn't lift it again" {
+  tab = open_tab("/")
+  garden(tab, "Stone", ["E5"])
+  tab.double_click(css("#plot-C1"))
+  expect shows(tab, "past", "C1", "stone") and tab.count(css(".lifted")) == 0
+}
