@@ -1,6 +1,6 @@
 import random
 import test_tabs { css, open_blank_tab, wait }
-import ../player { read }
+import ../player { open_paused, read }
 
 with test_tabs
 
@@ -35,4 +35,26 @@ test "a tap or a key gardens exactly when its own plot is the one that's marked"
     expect deeds == if is_meant { "You planted an acorn at {plot}." } else { "" }
     if is_meant { tab.store(:local, "week", none) }
   }
+}
+
+test "with any tool, a double click does what one click does" {
+  set_time_limit(120s)
+  chosen = Tool.all[each(0..Tool.all.size)]
+  plot = match chosen {
+    :acorn | :poplar | :willow | :apple | :dig => "C3"
+    :prune | :fell => "I5"
+    :fill => "H4"
+    :stone => "E5"
+  }
+
+  tab = open_paused()
+  var outcomes = List<List<Text>>()
+  for is_double in [false, true] {
+    tab.store(:local, "week", none)
+    tab.click(chosen.title)
+    if is_double { tab.double_click(css("#plot-{plot}")) } else { tab.click(css("#plot-{plot}")) }
+    outcomes.push(read(tab, "#advice, #journal b"))
+  }
+
+  expect outcomes[1] == outcomes[0]
 }
