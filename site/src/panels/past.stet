@@ -60,7 +60,7 @@ view Plots() {
         }
         on.blur={if hand.cursor == spot { hand.point_at(none) }}
         on.pointerdown={@is_finger = event.touch}
-        on.click={if @is_finger { hand.tap(spot) } else { hand.click(spot) }}
+        on.click={if @is_finger { hand.tap(spot) } else { hand.click(spot, event.click_count) }}
         on.keydown={press(event, spot)}
       />
     }

@@ -10,6 +10,7 @@ pub var cursor: Spot? = none
 pub var refusal: Refusal? = none
 pub var awaits_second_tap = false
 var lifted: Spot? = none
+var clicked_with: Tool? = none
 
 // A stone only moves when it's set down, so one that's still in the air at dusk stays where it was.
 pub live carried: Spot? = match @lifted {
@@ -41,7 +42,10 @@ pub fn point_at(spot: Spot?) {
   @awaits_second_tap = false
 }
 
-pub fn click(spot: Spot) {
+// A double click counts once, but a quick hand may plant, change tools by key, and prune.
+pub fn click(spot: Spot, click_count: Int) {
+  if click_count > 1 and @clicked_with == @tool { return }
+  @clicked_with = @tool
   point_at(spot)
   use_on(spot)
 }

@@ -58,3 +58,13 @@ test "with any tool, a double click does what one click does" {
 
   expect outcomes[1] == outcomes[0]
 }
+
+test "a quick second click counts if the tool has changed" {
+  tab = open_paused()
+  tab.click(css("#plot-C3"))
+  tab.fire_event(css("#plot-C3"), "click", detail: "2")
+  expect tab.count(css(".refused")) == 0
+  tab.press("5")
+  tab.fire_event(css("#plot-C3"), "click", detail: "3")
+  expect read(tab, "#journal b") == ["You pruned the tree at C3.", "You planted an acorn at C3."]
+}

@@ -15,6 +15,7 @@ var listener = shortcuts.Listener()
 
 pub fn press(event: KeyEvent) {
   shortcut = @listener.press(event, @commands) else return
+  if event.repeat { return }
   match shortcut {
     :choose(tool) => hand.choose(tool)
     :pause => game.toggle_pause()
