@@ -71,6 +71,8 @@ test "the longest possible week loads, and takes its last deed" {
   expect read(tab, "#journal b").size == 60
 }
 
+const lost_week_notice = "Your saved week couldn’t be read, so this is a new one."
+
 test "a damaged save gives a new week" {
   tab = open_paused()
   tab.store(:local, "week", each(`{"deeds":[],"now":99999}`, `{"deeds":[],"now":60}`, "["))
@@ -88,6 +90,7 @@ test "a save with deeds that nobody could have done gives a new week, and is put
   tab.store(:local, "week", forged)
   tab.reload()
   expect read(tab, "#past .clock p") == ["Monday 08:00"] and read(tab, "#journal b").is_empty()
+  expect tab.is_visible(lost_week_notice)
   garden(tab, "Acorn", ["A4"])
   expect read(tab, "#journal b") == ["You planted an acorn at A4."]
   expect tab.stored(:local, "week.unread") == forged
