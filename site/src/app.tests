@@ -96,6 +96,19 @@ test "a save with deeds that nobody could have done gives a new week, and is put
   expect tab.stored(:local, "week.unread") == forged
 }
 
+test "the player is told exactly when a save is lost, and the notice waits to be read" {
+  set_time_limit(120s)
+  (save, is_lost) =
+    each((`{"deeds":[],"now":600}`, false), (`{"deeds":[],"now":60}`, true), ("[", true))
+  tab = open_tab("/")
+  arrival = each("at a reload", "from another tab", "unheard")
+  tab.store(:local, "week", save, is_heard: arrival == "from another tab")
+  if arrival == "at a reload" { tab.reload() }
+  wait(20s)
+  expect tab.is_visible(lost_week_notice) == is_lost
+  expect (tab.stored(:local, "week.unread") == save) == is_lost
+}
+
 test "clicking at random breaks nothing" {
   set_time_limit(120s)
   open_paused().run_random_steps(60)
