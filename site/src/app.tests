@@ -128,3 +128,12 @@ test "the game goes on when the browser can't save it" {
   garden(tab, "Acorn", ["A4", "B9"])
   expect read(tab, "#journal b").size == 2 and read(tab, "#past .clock b") == ["10:00"]
 }
+
+test "a game that was being saved goes on when the storage fills up" {
+  tab = open_tab("/")
+  garden(tab, "Acorn", ["A4"])
+  tab.set_storage_full(true)
+  garden(tab, "Acorn", ["B9", "C1"])
+  wait(2.5s)
+  expect read(tab, "#journal b").size == 3 and read(tab, "#past .clock b") == ["11:02"]
+}

@@ -1,5 +1,6 @@
 // The game in progress. Only the week is stored, and everything else is worked out from it.
 import storage
+import widgets/toasts
 import ../rules/action { Action, Refusal }
 import ../rules/history { History }
 import ../rules/ledger
@@ -29,12 +30,34 @@ pub fn toggle_pause() { @is_paused = not @is_paused }
 
 pub fn set_reading(is_open: Bool) { @is_reading = is_open }
 
-pub fn act(action: Action) -> Refusal? { @saved.change(it => it.act(action)) }
+fn report_lost_week() {
+  toasts.show(
+    "Your saved week couldn’t be read, so this is a new one.",
+    kind: :warning,
+    duration: 0s,
+  )
+}
+
+task watch_the_save {
+  run while @saved.is_unreadable
+
+  report_lost_week()
+}
+
+// A tab that was frozen may not have heard that the save is unreadable, and is about to replace it.
+fn change_week<R: Owned>(change: pure fn(edit Week) -> R) -> R {
+  was_reported = copy @saved.is_unreadable
+  @saved.read_again()
+  if @saved.is_unreadable and not was_reported { report_lost_week() }
+  @saved.change(change)
+}
+
+pub fn act(action: Action) -> Refusal? { change_week(it => it.act(action)) }
 
 // Another tab may have changed the week since it was `seen`, and a choice that suited one week
 // could cost a whole day of another. Returns whether the change was made.
 fn change_if_still(seen: Week, change: pure fn(edit Week)) -> ignorable Bool {
-  @saved.change(it => {
+  change_week(it => {
     if it != seen { return false }
     change(edit it)
     true
