@@ -9,12 +9,17 @@ import ./panels/past { Past }
 import ./panels/present { Present }
 import ./panels/timeline { Timeline }
 import ./panels/toolshed { Toolshed }
+import ./rules/week { Week }
 import ./state/game
 import ./state/keys
 
 // No handler forgets deeds without asking first.
-claim before game.relive_day(_) { dialog.confirm returned true }
+claim before Week.relive_day(_) { dialog.confirm returned true }
 claim before game.start_over() { dialog.confirm returned true }
+
+// Nor can one go round those by making a new week, or by writing the save itself.
+claim never uses Week.new except [game.start_over, game.week_if_none_is_saved]
+claim never uses Storage.set except [game.start_over, game.change_week]
 
 view Page() {
   <main class="light" on.keydown={keys.press(event)}>

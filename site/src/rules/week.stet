@@ -25,7 +25,11 @@ pub type Week { pub readonly deeds: List<Deed>, pub readonly now: Time }
 
 pub Week is Json
 
-pub fn Week.new() -> Week { Week { deeds: [], now: Day.monday.dawn() } }
+pub fn Week.new() -> Week {
+  claim result.deeds.is_empty() and result.now == 8 * 60
+
+  Week { deeds: [], now: Day.monday.dawn() }
+}
 
 pub fn Week.day(self) -> Day { day_of(@now) }
 

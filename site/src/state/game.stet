@@ -8,7 +8,9 @@ import ../rules/replay { past_after, replay }
 import ../rules/week { Week, actions_of }
 import ../rules/wishes { wishes }
 
-live saved = storage.slot("week", Week())
+fn week_if_none_is_saved() -> Week { Week() }
+
+live saved = storage.slot("week", week_if_none_is_saved())
 
 pub live week = @saved.value
 pub live now = @week.now
