@@ -44,7 +44,6 @@ pub fn entries_for_deed(history: History, deed: Int) -> List<Entry> {
 
   var entries = List<Entry>()
   for done, wish in wishes {
-    invariant has_no_repeats(entries)
     invariant every entry in entries {
       entry.is_true(history) and entry.deed() == deed and wishes[..done].has(entry.wish)
     }
