@@ -83,7 +83,8 @@ words/story.stet and app.stet.
 The claims have their own definitions of "exists" (`Need.exists`), "in time" (`History.was_seen`) and
 "allowed" (`Action.is_allowed`), and the code is proved to agree with them. Keep those apart from it.
 They still share a few small helpers with the code, which are only tested: finding a spot's plot, a
-tree's height, and the day that a time falls in.
+tree's height, and the day that a time falls in. And rule 6 would take a yes to any question, so
+that the right one is asked is only tested.
 
 These are checked as the page runs:
 
