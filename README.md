@@ -4,7 +4,7 @@ One village appears twice, in 1927 and in 2027, with both clocks running. From M
 fifteen people in the present ask for things that take a century to make. You plant, prune, dig and
 move stones in the past, and a ripple carries each deed through a hundred years of growth, shade,
 jays and windfall. The easy answer to one wish often erases another. Each evening's ledger lists
-both. All fifteen can be granted without erasing any.
+both. There are a hundred villages, and in each all fifteen can be granted without erasing any.
 
 It's written in Stet, whose pages are experimental. It has been tried only in Chromium.
 
@@ -12,23 +12,6 @@ It's written in Stet, whose pages are experimental. It has been tried only in Ch
     stet test           # runs the tests
     stet prove          # proves the claims
     stet release        # writes the site to site/dist
-
-## Questions for the owner
-
-SPEC.md doesn't settle these, so each says what the page does today.
-
-1. **May the board lag during a ripple?** For about three seconds it's dimmed, and it and the score
-   still show a favor that the latest deed has erased. The other choice gives the outcome away before
-   the ripple arrives.
-2. **Should a pause belong to the week?** It belongs to the tab. So a reload resumes the clocks, and
-   a second window that's in sight keeps them running in both, even behind the Almanac.
-3. **Should a log block what's under it?** It doesn't, so an acorn at B4 has a daughter that sprouts
-   through the old poplar's log at B6.
-4. **Should the year of sprouting count against a jay's oak?** It does, so it rots after 19 years in
-   wet ground, where a planted one takes the Almanac's 20. A change to this law or the last could
-   change the present of a saved week.
-5. **Is the browser's plain storage safe enough?** A browser that's killed can lose its last minute
-   of play, and if two windows save within a few milliseconds, one's deed can be lost.
 
 ## Playing
 
@@ -39,15 +22,48 @@ what happened. The Almanac has the laws of trees and water.
 
 - A minute passes each second, from 08:00 to 20:00, and a deed takes an hour. A tab doesn't move the
   clocks while it's paused, hidden or showing the Almanac. You can garden while paused.
+- A pause belongs to the tab. So a reload resumes the clocks, and a second window that's in sight
+  keeps them running in both, even behind the Almanac.
+- The board is dimmed until a ripple arrives, and it and the score may lag by that one deed.
+- A deed gets one notice for all that it erased, which names it and each person, and one for all that
+  it granted or restored. The board and the ledger give each person's own reason.
+- Pointing at a request, tapping it or focusing it picks out its plots in both centuries.
 - A wish is granted if the thing exists at any time from the asking to the deadline, so planting
   ahead counts, and so does a deed that's begun in the last minute. After that, the person gives up.
 - An erased favor has no deadline, and can be restored on any day.
 - There's no undo. Mend a mistake with another deed, or live the day again from its evening.
 - The years stay 1927 and 2027 all week, so only a deed can change the present.
-- The week is saved in the browser, and shared by its tabs. Resting, sleeping and living a day again
-  do nothing if another tab has changed the week since they were chosen.
-- A save that's damaged, or that couldn't have been played, gives a new week and a notice, and is put
-  aside under the key "week.unread".
+- A log blocks only its root's plot, so an oak can sprout through the rest of it.
+- A jay's oak counts the year of its sprouting. So it rots after 19 years in wet ground, where a
+  planted one takes the Almanac's 20.
+
+## The villages
+
+- They're numbered 1 to 100, and newcomers start in village 1. A number always gives the same land
+  and wishes, and no two share either. The brook always runs from E1 to F9, and the laws, tools and
+  hours are the same everywhere.
+- Each has fifteen wishes, three a day, from fifteen people, for at least ten kinds of thing. A wish
+  has one to six plots and at least seven hours, and isn't met in the untouched village. At least
+  eight overlap or touch an earlier wish's plots. No plea or hint names a wrong place or time.
+- The button with the village's number goes to any other, and Friday's ledger offers the next, which
+  after 100 is 1. Both ask first, and begin a new week. So does choosing the village that you're in.
+  Anything but a whole number from 1 to 100 is refused with a message.
+- "Start over", "Play again" and living a day again stay in the same village.
+- On Friday evening, and no sooner, the ledger offers the old gardener's way. Played as listed, it has
+  no refused deed, grants all fifteen wishes in time, and erases none. No deed in it comes before its
+  wish is asked, and reading it changes nothing.
+
+## Saves
+
+- The week is saved in the browser with its village, and is checked against that village's land. A
+  save that names no village is in village 1.
+- Tabs share the week, and follow each other from village to village, which announces no grants or
+  erasures. A deed that was aimed in one village never falls in another. Resting, sleeping and living
+  a day again do nothing if another tab has changed the week since they were chosen.
+- A save that's damaged, or that couldn't have been played, gives a new week in village 1 and a
+  notice, and is put aside under the key "week.unread".
+- It's the browser's plain storage. A browser that's killed can lose its last minute of play, and if
+  two windows save within a few milliseconds, one's deed can be lost.
 
 ## The rules that it keeps
 
