@@ -13,6 +13,7 @@
   --good: #2f6d3a;
   --bad: #ad3524;
   --gold: #f2b632;
+  --picked: #6236c9;
 }
 
 html, body { background: var(--paper); color: var(--ink) }

@@ -15,6 +15,7 @@ p { margin: 0 }
 }
 
 .notice.is-erased { border-color: #dd9a8c; background: #fdeee8 }
+.notice.chosen { border-color: var(--picked); box-shadow: 0 0 0 1px var(--picked) }
 header { display: flex; gap: 0.6rem; align-items: baseline; justify-content: space-between }
 h3 { margin: 0; font: 700 0.95rem/1.4 var(--font-sans) }
 

@@ -7,6 +7,7 @@ import ../scene/markers { mood }
 import ../scene/people { Portrait }
 import ../state/game
 import ../state/ripple
+import ../state/spotlight
 import ../words/deeds { describe_action }
 import ../words/needs { describe_wish, hint }
 import ../words/story { explain_loss }
@@ -27,7 +28,15 @@ pub view Board() {
     </div>
     <ul class="favors">
       for request in @settled key request.wish.asker {
-        <li class="is-{mood(request.standing)}" tabindex="0" data-tip={describe_wish(request.wish)}>
+        <li
+          class="is-{mood(request.standing)}"
+          tabindex="0"
+          data-tip={describe_wish(request.wish)}
+          on.pointerenter={spotlight.point_at(request)}
+          on.pointerleave={spotlight.point_at(none)}
+          on.focusin={spotlight.focus_on(request)}
+          on.focusout={spotlight.focus_on(none)}
+        >
           <Portrait wish={request.wish}/>
           "{request.wish.asker} "
           <span>
@@ -42,7 +51,17 @@ pub view Board() {
 view Notice(request: Request) {
   live wish = request.wish
 
-  <article class="notice is-{mood(request.standing)}">
+  // A tap picks it out by giving it the focus.
+  <article
+    class="notice is-{mood(request.standing)}"
+    class.chosen={spotlight.picked == request}
+    tabindex="0"
+    aria-label={describe_wish(@wish)}
+    on.pointerenter={spotlight.point_at(request)}
+    on.pointerleave={spotlight.point_at(none)}
+    on.focusin={spotlight.focus_on(request)}
+    on.focusout={spotlight.focus_on(none)}
+  >
     <Portrait wish={@wish}/>
     <div>
       <header>

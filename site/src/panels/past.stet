@@ -4,7 +4,7 @@ import ../rules/spot { Spot, all_spots, at }
 import ../rules/tree { Tree }
 import ../scene/diorama { Diorama }
 import ../scene/land { Square }
-import ../scene/markers { Cursor }
+import ../scene/markers { Cursor, Spotlight }
 import ../scene/plants { LivingTree, Stone }
 import ../scene/projection { ground_plane, standing_on }
 import ../scene/rings { Rings }
@@ -12,6 +12,7 @@ import ../scene/sky { Sky }
 import ../state/game
 import ../state/hand
 import ../state/ripple
+import ../state/spotlight
 import ../words/deeds { describe_plot }
 import ../words/tools { Tool }
 
@@ -23,6 +24,7 @@ pub view Past() {
       village={game.past}
       requests={ripple.requests}
     >
+      if spotlight.picked is some(request) { <Spotlight wish={request.wish}/> }
       if hand.carried is some(spot) {
         <g transform={ground_plane}><Square spot={spot} class="lifted"/></g>
       }

@@ -2,12 +2,13 @@
 import ../rules/clock { calendar_year }
 import ../rules/growth { Event, Happening, century }
 import ../scene/diorama { Diorama }
-import ../scene/markers { Cursor, Label }
+import ../scene/markers { Cursor, Label, Spotlight }
 import ../scene/rings { Rings }
 import ../scene/sky { Sky }
 import ../state/game
 import ../state/hand
 import ../state/ripple
+import ../state/spotlight
 import ../words/deeds { describe_plot }
 
 const years_in_the_news = 22
@@ -27,6 +28,7 @@ pub view Present() {
       village={ripple.village}
       requests={ripple.requests}
     >
+      if spotlight.picked is some(request) { <Spotlight wish={request.wish}/> }
       if ripple.is_traveling and game.actions.last() is some(action) {
         <Rings center={action.spot()} year={ripple.year}/>
       } else if hand.cursor is some(spot) {

@@ -2,7 +2,8 @@
 .is-erased { --tone: #cf402c; --edge: #c22a14; --on-tone: #fff }
 
 .zone { fill: var(--tone); fill-opacity: 0.35; stroke: var(--edge); stroke-width: 0.07 }
-.tag { pointer-events: none }
+.picked { fill: var(--picked); fill-opacity: 0.25; stroke: var(--picked); stroke-width: 0.06 }
+.tag, .spotlight { pointer-events: none }
 .bubble { fill: var(--tone); animation: bob 1.1s ease-in-out infinite alternate }
 .heart { fill: #e8506e; stroke: #fff; stroke-width: 1.2; animation: pop 0.7s ease-out }
 text { fill: var(--on-tone); font: 700 13px var(--font-sans); text-anchor: middle }

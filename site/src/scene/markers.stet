@@ -38,6 +38,16 @@ pub view Zones(requests: [Request]) {
   </g>
 }
 
+// Picks out one wish's plots, and says whose they are. It goes over whatever stands in front.
+pub view Spotlight(wish: Wish) {
+  <g class="spotlight">
+    <g transform={ground_plane}>
+      for spot in wish.area.spots() key spot.index() { <Square spot={spot} class="picked"/> }
+    </g>
+    <Label spot={wish.area.to} words={wish.asker}/>
+  </g>
+}
+
 // A name over each person who's waiting, and a heart over each who's content.
 pub view Tags(requests: [Request], village: Village) {
   for request in requests key request.wish.asker {

@@ -1,0 +1,54 @@
+import test_tabs { BrowserTab, css, open_blank_tab, wait }
+import ../player { marks, open_paused, read }
+import ../rules/spot { all_spots }
+
+with test_tabs
+
+const monday_noon = `{"deeds":[],"now":720}`
+const pips_plots = "B7 C7 B8 C8 B9 C9"
+
+// The plots that are picked out, which have to be the same in both centuries.
+fn picked_plots(tab: BrowserTab) -> Text {
+  past = all_spots.filter(spot => marks(tab, "#past .picked", spot.name()))
+  expect past.all(spot => marks(tab, "#present .picked", spot.name()))
+  expect tab.count(css(".picked")) == 2 * past.size
+  past.map(spot => spot.name()).join(" ")
+}
+
+test "pointing at a request or focusing it picks out its plots, and the later of the two wins" {
+  tab = open_paused()
+  tab.store(:local, "week", monday_noon)
+  expect picked_plots(tab) == ""
+  tab.hover(css(".notice:nth-child(2)"))
+  expect picked_plots(tab) == pips_plots and read(tab, ".spotlight .label") == ["Pip", "Pip"]
+  tab.focus(css(".notice:nth-child(3)"))
+  expect picked_plots(tab) == "F6 F7"
+  tab.hover(css(".notice:nth-child(1)"))
+  expect picked_plots(tab) == "B3"
+  tab.hover(css("h1"))
+  expect picked_plots(tab) == "F6 F7"
+  tab.focus("Acorn")
+  expect picked_plots(tab) == ""
+}
+
+test "a tapped request stays picked out after the finger has lifted" {
+  tab = open_blank_tab()
+  tab.add_touch_screen()
+  tab.visit("/")
+  tab.store(:local, "week", monday_noon)
+  tab.tap(css(".notice:nth-child(2)"))
+  expect picked_plots(tab) == pips_plots
+  tab.tap(css("h1"))
+  expect tab.count(css(".picked")) == 0
+}
+
+test "a request that's granted under the pointer is let go, and can be picked out as a favor" {
+  tab = open_paused()
+  tab.focus(css("#plot-C3"))
+  tab.hover(css(".notice"))
+  tab.press("enter")
+  wait(5s)
+  expect not marks(tab, "#past .picked", "B3")
+  tab.hover(css(".favors li"))
+  expect picked_plots(tab) == "B3"
+}
