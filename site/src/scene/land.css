@@ -1,4 +1,5 @@
 .coordinate { fill: #fbf0d8; font: 600 12px var(--font-sans); text-anchor: middle }
+.rock { fill: #5d432f }
 .shade { fill: #1d4a35; opacity: 0.2 }
 .flower-0 { fill: #fffdf2 }
 .flower-1 { fill: #f8dc66 }

@@ -10,6 +10,8 @@ pub view Land(village: Village) {
     <g transform={standing_on(outfall)}>
       <path d="M-27 5l18 10v28l-18-10z" fill="#62b4d9"/>
       <path class="fall" d="M-22 9v26M-14 13v26"/>
+      // A rock parts the fall, so that the column's letter has something dark behind it.
+      <path class="rock" d="M-24 22l4-3 6 2 2 5-1 9-6 1-5-3z"/>
     </g>
   }
 
