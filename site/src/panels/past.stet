@@ -4,7 +4,7 @@ import ../rules/spot { Spot, all_spots, at }
 import ../rules/tree { Tree }
 import ../scene/diorama { Diorama }
 import ../scene/land { Square }
-import ../scene/markers { Cursor, Spotlight }
+import ../scene/markers { Cursor }
 import ../scene/plants { LivingTree, Stone }
 import ../scene/projection { ground_plane, standing_on }
 import ../scene/rings { Rings }
@@ -23,8 +23,8 @@ pub view Past() {
       aria-label="The village in 1927"
       village={game.past}
       requests={ripple.requests}
+      picked={spotlight.picked}
     >
-      if spotlight.picked is some(request) { <Spotlight wish={request.wish}/> }
       if hand.carried is some(spot) {
         <g transform={ground_plane}><Square spot={spot} class="lifted"/></g>
       }

@@ -2,7 +2,7 @@
 import ../rules/clock { calendar_year }
 import ../rules/growth { Event, Happening, century }
 import ../scene/diorama { Diorama }
-import ../scene/markers { Cursor, Label, Spotlight }
+import ../scene/markers { Cursor, Label }
 import ../scene/rings { Rings }
 import ../scene/sky { Sky }
 import ../state/game
@@ -27,8 +27,8 @@ pub view Present() {
       aria-label="The village in {calendar_year(ripple.year)}"
       village={ripple.village}
       requests={ripple.requests}
+      picked={spotlight.picked}
     >
-      if spotlight.picked is some(request) { <Spotlight wish={request.wish}/> }
       if ripple.is_traveling and game.actions.last() is some(action) {
         <Rings center={action.spot()} year={ripple.year}/>
       } else if hand.cursor is some(spot) {

@@ -6,7 +6,7 @@ import ../rules/spot { Spot, all_spots }
 import ../rules/village { Village }
 import ./buildings { Building }
 import ./land { Land }
-import ./markers { Tags, Zones, whereabouts }
+import ./markers { Spotlight, Tags, Zones, whereabouts }
 import ./people { Villager }
 import ./plants { DeadTree, FallenLog, LivingTree, Stone }
 import ./projection { picture_height, picture_width, standing_on }
@@ -15,7 +15,7 @@ import ./projection { picture_height, picture_width, standing_on }
 const back_to_front: List<Spot> = all_spots.sorted_by(spot => spot.column + spot.row)
 
 // The children are drawn over the village. Those who made the requests live only in the present.
-pub view Diorama(village: Village, requests: [Request], children: view(), ...svg) {
+pub view Diorama(village: Village, requests: [Request], picked: Request?, children: view(), ...svg) {
   live callers = requests.filter(request => village.year == century and request.standing != :missed)
   live places = @callers.map(request => whereabouts(request.wish, village))
 
@@ -35,6 +35,9 @@ pub view Diorama(village: Village, requests: [Request], children: view(), ...svg
         </g>
       }
     </g>
+    if picked is some(request) {
+      <Spotlight wish={request.wish} is_named={not @callers.has(request)}/>
+    }
     <Tags requests={@callers} village={village}/>
     children()
   </svg>

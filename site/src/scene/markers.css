@@ -1,5 +1,6 @@
 .is-waiting { --tone: var(--gold); --edge: #e07800; --on-tone: var(--ink) }
 .is-erased { --tone: #cf402c; --edge: #c22a14; --on-tone: #fff }
+.spotlight { --tone: var(--picked); --on-tone: #fff }
 
 .zone { fill: var(--tone); fill-opacity: 0.35; stroke: var(--edge); stroke-width: 0.07 }
 .picked { fill: var(--picked); fill-opacity: 0.25; stroke: var(--picked); stroke-width: 0.06 }

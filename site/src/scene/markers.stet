@@ -38,13 +38,15 @@ pub view Zones(requests: [Request]) {
   </g>
 }
 
-// Picks out one wish's plots, and says whose they are. It goes over whatever stands in front.
-pub view Spotlight(wish: Wish) {
+// Picks out one wish's plots. They're named where their owner isn't there to be seen.
+pub view Spotlight(wish: Wish, is_named: Bool) {
   <g class="spotlight">
     <g transform={ground_plane}>
       for spot in wish.area.spots() key spot.index() { <Square spot={spot} class="picked"/> }
     </g>
-    <Label spot={wish.area.to} words={wish.asker}/>
+    if is_named {
+      <g transform={standing_on(wish.area.to)}><Bubble words={wish.asker}/></g>
+    }
   </g>
 }
 

@@ -20,7 +20,7 @@ test "pointing at a request or focusing it picks out its plots, and the later of
   tab.store(:local, "week", monday_noon)
   expect picked_plots(tab) == ""
   tab.hover(css(".notice:nth-child(2)"))
-  expect picked_plots(tab) == pips_plots and read(tab, ".spotlight .label") == ["Pip", "Pip"]
+  expect picked_plots(tab) == pips_plots and read(tab, "#past .bubble") == ["Pip"]
   tab.focus(css(".notice:nth-child(3)"))
   expect picked_plots(tab) == "F6 F7"
   tab.hover(css(".notice:nth-child(1)"))
