@@ -15,7 +15,13 @@ import ./projection { picture_height, picture_width, standing_on }
 const back_to_front: List<Spot> = all_spots.sorted_by(spot => spot.column + spot.row)
 
 // The children are drawn over the village. Those who made the requests live only in the present.
-pub view Diorama(village: Village, requests: [Request], picked: Request?, children: view(), ...svg) {
+pub view Diorama(
+  village: Village,
+  requests: [Request],
+  picked: Request?,
+  children: view(),
+  ...svg,
+) {
   live callers = requests.filter(request => village.year == century and request.standing != :missed)
   live places = @callers.map(request => whereabouts(request.wish, village))
 
