@@ -53,7 +53,7 @@ test "resting goes to each caller in turn, and then to the evening" {
 // There's a deed in every hour but the last. Trees go on all 51 free plots, and some are pruned.
 fn busiest_week() -> Week {
   plantings = all_spots.map(spot => Action.plant(Species.all[spot.index() % 4], spot))
-  var week = Week()
+  var week = Week(1)
   for action in plantings + all_spots.map(spot => Action.prune(spot)) {
     if week.deeds.size == 59 { break }
     _ = week.act(action)

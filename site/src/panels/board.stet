@@ -97,7 +97,7 @@ pub view Blame(wish: Wish, deed: Int) {
   live reason = if @culprit is none {
     ""
   } else {
-    explain_loss(Change(game.actions, deed), wish).join(" ")
+    explain_loss(Change(game.village_number, game.actions, deed), wish).join(" ")
   }
 
   if @culprit is some(culprit) {

@@ -28,7 +28,7 @@ pub view Journal() {
 // Tells of the last of these deeds.
 view Line(deeds: List<Deed>, has_landed: Bool) {
   live index = deeds.size - 1
-  live story = consequences(actions_of(deeds), @index)
+  live story = consequences(game.village_number, actions_of(deeds), @index)
 
   deed = game.deeds.get(@index) else return
 

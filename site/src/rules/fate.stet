@@ -1,21 +1,22 @@
 // What a deed did to one tree, found by comparing the century with it to the century without it.
 import ./action { Action }
+import ./founding { VillageNumber }
 import ./growth { Event }
 import ./replay { Outcome, present_after, replay }
 import ./spot { Spot }
 
 pub data Change { action: Action, before: Outcome, after: Outcome }
 
-pub fn Change.new(actions: [Action], deed: Int) -> Change {
+pub fn Change.new(number: VillageNumber, actions: [Action], deed: Int) -> Change {
   require 0 <= deed < actions.size
   claim result.action == actions[deed]
-  claim result.before.village == present_after(actions[..deed])
-  claim result.after.village == present_after(actions[..deed + 1])
+  claim result.before.village == present_after(number, actions[..deed])
+  claim result.after.village == present_after(number, actions[..deed + 1])
 
   Change {
     action: actions[deed],
-    before: replay(actions[..deed]),
-    after: replay(actions[..deed + 1]),
+    before: replay(number, actions[..deed]),
+    after: replay(number, actions[..deed + 1]),
   }
 }
 

@@ -8,7 +8,7 @@ import ./village { Cover, Village }
 
 // A slow, plain model: someone who looks at the village every year, and never reads an event.
 fn each_year(actions: [Action]) -> List<Village> {
-  var village = past_after(actions), years: List<Village> = [village]
+  var village = past_after(1, actions), years: List<Village> = [village]
   for _ in 0..century {
     _ = grow_one_year(edit village)
     years.push(village)
@@ -67,7 +67,7 @@ fn check_fates(earlier: [Action], deeds: [Action]) -> List<Fate> {
   var fates = List<Fate>()
   for deed in deeds {
     actions = earlier + [deed]
-    (change, after) = (Change(actions, earlier.size), each_year(actions))
+    (change, after) = (Change(1, actions, earlier.size), each_year(actions))
     for spot in all_spots {
       if is_worse(before[century].plot(spot).cover, after[century].plot(spot).cover) {
         fate = change.fate(spot)
@@ -83,7 +83,7 @@ fn check_fates(earlier: [Action], deeds: [Action]) -> List<Fate> {
 test "in a random garden, a lost tree's fate is what a witness saw" (seed: u32) {
   var dice = random.new(seed)
   earlier = random_deeds(edit dice, dice.below(60))
-  village = past_after(earlier)
+  village = past_after(1, earlier)
   _ = check_fates(earlier, List.filled_by(20, _ => any_deed(edit dice, village)))
 }
 
@@ -109,7 +109,7 @@ test "where trees compete for a plot, every possible deed's fates are what a wit
   set_time_limit(120s)
   var fates = List<Fate>()
   for garden in contested_gardens {
-    village = past_after(garden)
+    village = past_after(1, garden)
     fates += check_fates(garden, all_spots.flat_map(spot => deeds_on(spot, village)))
   }
 

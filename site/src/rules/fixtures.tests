@@ -47,7 +47,7 @@ pub fn any_deed(edit dice: random.Rng, village: Village) -> Action {
 }
 
 pub fn random_deeds(edit dice: random.Rng, count: Int) -> List<Action> {
-  var village = untouched_village(), actions = List<Action>()
+  var village = untouched_village(1), actions = List<Action>()
   for _ in 0..count {
     action = any_deed(edit dice, village)
     action.perform(edit village)

@@ -1,9 +1,14 @@
-// The village as the gardener first finds it.
+// Each village as the gardener first finds it.
+import ./survey { survey }
 import ./tree { Tree }
 import ./village { Plot, Village }
 import ./water { settle_water }
 
-const map = """
+pub const village_count = 100
+
+pub type VillageNumber = Int where 1 <= it <= village_count
+
+const first_map = """
   C . . . ~ w H a H
   . . . . ~ . . . .
   . b . . ~ ~ . = *
@@ -32,12 +37,13 @@ table plot_for(symbol: Str) -> Plot {
   else => Plot {}
 }
 
-const village_on_map: Village = read_map()
+const lands: List<Village> =
+  List.filled_by(village_count, i => if i == 0 { read_map() } else { survey(i + 1) })
 
-pub fn untouched_village() -> Village { village_on_map }
+pub fn untouched_village(number: VillageNumber) -> Village { lands[number - 1] }
 
 fn read_map() -> Village {
-  var village = Village { plots: map.words().list().map(plot_for) }
+  var village = Village { plots: first_map.words().list().map(plot_for) }
   settle_water(edit village)
   village
 }

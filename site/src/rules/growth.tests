@@ -11,7 +11,7 @@ const apple = Tree { species: :apple }
 
 // The village with these trees and no others.
 fn wooded(trees: [(Str, Tree)]) -> Village {
-  var village = untouched_village()
+  var village = untouched_village(1)
   for edit plot in village.plots {
     if plot.cover is :tree(_) { plot.cover = :bare }
   }
@@ -104,7 +104,7 @@ test "a dying oak still drops its acorn" {
 
 test "no tree comes or goes without an event, and the years move no stone or water" (seed: u32) {
   var dice = random.new(seed)
-  var village = past_after(random_deeds(edit dice, dice.below(61)))
+  var village = past_after(1, random_deeds(edit dice, dice.below(61)))
   for year in 1..=century {
     last_year = copy village
     events = grow_one_year(edit village)

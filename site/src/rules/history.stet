@@ -6,7 +6,9 @@ import ./week { Deed, actions_of }
 import ./wishes { Wish }
 
 // The present as it was when only the first `count` deeds had been done.
-fn present_with(deeds: [Deed], count: Int) -> Village { present_after(actions_of(deeds[..count])) }
+fn present_with(deeds: [Deed], count: Int) -> Village {
+  present_after(1, actions_of(deeds[..count]))
+}
 
 pub type History { pub readonly deeds: List<Deed>, presents: List<Village> }
   // No present is ever edited. Each is just what its deeds give.

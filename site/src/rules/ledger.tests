@@ -6,10 +6,10 @@ import ./week { Week, actions_of }
 
 // A slow, plain model: someone who stands in the present, looks round every hour and after every
 // deed, and writes down what has changed.
-type Witness { week: Week = Week(), seen: Map<Text, Standing> = Map(), notes: List<Entry> = [] }
+type Witness { week: Week = Week(1), seen: Map<Text, Standing> = Map(), notes: List<Entry> = [] }
 
 fn Witness.look(edit self, now: Time, deed: Int?) {
-  present = present_after(actions_of(@week.deeds))
+  present = present_after(1, actions_of(@week.deeds))
   for wish in wishes.filter(wish => wish.asked <= now) {
     before = @seen.get(wish.asker) else Standing.waiting
     change: (Standing, Cause) = match (before, wish.is_met_in(present), deed) {

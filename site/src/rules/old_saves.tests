@@ -26,6 +26,7 @@ const saved_in_january_2027: Text = [
 
 test "an old save is still read, and its favors stand as they did" {
   week = json.decode<Week>(saved_in_january_2027)
+  expect week.village == 1
   asked = requests(History(week.deeds), week.now)
   expect asked.map(request => (request.wish.asker, request.standing)) == [
     ("Edith", :erased(7)),
@@ -41,7 +42,7 @@ test "an old save is still read, and its favors stand as they did" {
 
 // Ten deeds suit grass, six a ditch, five the brook, two a wild tree and one a pruned tree.
 fn openings(spot: Spot) -> Text {
-  village = untouched_village()
+  village = untouched_village(1)
   if village.plot(spot).cover == :stone {
     " *"
   } else {

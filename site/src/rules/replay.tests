@@ -2,7 +2,7 @@ import ./action { Refusal }
 import ./spot { at }
 import ./tree { Tree }
 
-fn refusal(action: Action) -> Refusal? { action.refusal(untouched_village()) }
+fn refusal(action: Action) -> Refusal? { action.refusal(untouched_village(1)) }
 
 expect refusal(:plant(:oak, at("C3"))) is none
 expect refusal(:plant(:oak, at("B3"))) == :built_on
@@ -21,21 +21,21 @@ expect refusal(:move_stone(at("E5"), at("F5"))) is none
 
 test "the order of the actions matters" {
   spot = at("C3")
-  planted_first = present_after([:plant(:oak, spot), :prune(spot)])
-  pruned_first = present_after([:prune(spot), :plant(:oak, spot)])
+  planted_first = present_after(1, [:plant(:oak, spot), :prune(spot)])
+  pruned_first = present_after(1, [:prune(spot), :plant(:oak, spot)])
   expect planted_first.tree(spot) == Tree { species: :oak, age: 100, is_pruned: true }
   expect pruned_first.tree(spot) == Tree { species: :oak, age: 100 }
 }
 
 test "flooding the mill race drowns an oak, so that its line is never born" {
-  expect ["I5", "I7", "I9"].all(name => present_after([]).tree(at(name)) is not none)
-  flooded = present_after([:dig(at("G4"))])
+  expect ["I5", "I7", "I9"].all(name => present_after(1, []).tree(at(name)) is not none)
+  flooded = present_after(1, [:dig(at("G4"))])
   expect ["I5", "I7", "I9"].all(name => flooded.plot(at(name)).cover == :bare)
 }
 
 test "whatever is done, the present is a village that could exist" (actions: List<Action>) {
-  present = present_after(actions)
-  expect present == present_after(actions)
+  present = present_after(1, actions)
+  expect present == present_after(1, actions)
   expect present.plots.count(plot => plot.cover == :stone) == 5
   expect present.plots.count(plot => plot.ground is :built(_) and plot.cover == :bare) == 7
   expect present.plots.all(plot => plot.water == :dry or plot.is_channel())

@@ -1,7 +1,7 @@
 import ./founding { untouched_village }
 import ./spot { at }
 
-const lands: List<Village> = [untouched_village()] + List.filled_by(99, i => survey(i + 2))
+const lands: List<Village> = List.filled_by(100, i => untouched_village(i + 1))
 
 fn where_is(village: Village, is_wanted: fn(Plot) -> Bool) -> List<Spot> {
   all_spots.filter(spot => is_wanted(village.plot(spot)))

@@ -4,7 +4,7 @@ import ./spot { area }
 import ./village { Water }
 
 fn reshaped(dug: [Str], dammed: [Str]) -> Village {
-  var village = untouched_village()
+  var village = untouched_village(1)
   for name in dug { village.plot(at(name)).ground = :ditch }
   for name in dammed { village.plot(at(name)).cover = :stone }
   settle_water(edit village)
@@ -18,8 +18,8 @@ fn where_is(village: Village, water: Water) -> Text {
 const old_course = "E1 E2 E3 F3 F4 F5 F6 F7 F8 F9"
 
 test "the brook begins in its bed, and the mill race is dry" {
-  expect where_is(untouched_village(), :running) == old_course
-  expect where_is(untouched_village(), :still) == ""
+  expect where_is(untouched_village(1), :running) == old_course
+  expect where_is(untouched_village(1), :still) == ""
 }
 
 test "water lies still in a dead end, and never climbs" {
@@ -57,7 +57,7 @@ fn ways_on(village: Village, way: List<Spot>) -> List<List<Spot>> {
 }
 
 test "water runs on the shortest ways out, and lies wherever else a drop can get to" (seed: u32) {
-  var dice = random.new(seed), village = untouched_village()
+  var dice = random.new(seed), village = untouched_village(1)
   for spot in area("D1", "H9").spots() {
     edit plot = village.plot(spot)
     if plot.is_open_meadow() and dice.below(2) == 0 { plot.ground = :ditch }

@@ -1,7 +1,8 @@
-// All that a game consists of: what the gardener has done, and what time it is.
+// All that a game consists of: which village it's in, what the gardener has done, and the time.
 import json { Json }
 import ./action { Action, Refusal }
 import ./clock { Day, Time, day_of, hour }
+import ./founding { VillageNumber }
 import ./replay { are_all_allowed, can_follow, past_after }
 
 pub data Deed { action: Action, at: Time }
@@ -17,18 +18,24 @@ pub fn actions_of(deeds: [Deed]) -> List<Action> {
 }
 
 // Only a week that could have been played is a Week. A save may have been written by hand, so it's
-// tested against these claims as it's read.
-pub type Week { pub readonly deeds: List<Deed>, pub readonly now: Time }
+// tested against these claims as it's read. Saves from before there were other villages name none.
+pub type Week {
+  pub readonly village: VillageNumber = 1,
+  pub readonly deeds: List<Deed>,
+  pub readonly now: Time,
+}
   claim every deed in @deeds { deed.at < deed.end() <= @now }
   claim every i in 1..@deeds.size { @deeds[i - 1].end() <= @deeds[i].at }
-  claim are_all_allowed(actions_of(@deeds))
+  claim are_all_allowed(@village, actions_of(@deeds))
+  // A week never leaves its village.
+  claim every method { @village == old @village }
 
 pub Week is Json
 
-pub fn Week.new() -> Week {
-  claim result.deeds.is_empty() and result.now == 8 * 60
+pub fn Week.new(village: VillageNumber) -> Week {
+  claim result.village == village and result.deeds.is_empty() and result.now == 8 * 60
 
-  Week { deeds: [], now: Day.monday.dawn() }
+  Week { village, deeds: [], now: Day.monday.dawn() }
 }
 
 pub fn Week.day(self) -> Day { day_of(@now) }
@@ -38,13 +45,13 @@ pub fn Week.is_evening(self) -> Bool { @now == @day().dusk() }
 // Adds a deed, which takes an hour or what's left of the day. If it can't be done, returns why.
 pub fn Week.act(edit self, action: Action) -> Refusal? {
   spec is_light = old @now < (old self).day().dusk()
-  claim (result is none) == (is_light and can_follow(actions_of(old @deeds), action))
+  claim (result is none) == (is_light and can_follow(@village, actions_of(old @deeds), action))
   claim if result is none { @deeds == old @deeds + [Deed { action, at: old @now }] }
   claim if result is none { @now == min(old @now + 60, (old self).day().dusk()) }
   claim if result is not none { identical(self, old self) }
 
   if @is_evening() { return :too_dark }
-  if action.refusal(past_after(actions_of(@deeds))) is some(refusal) { return refusal }
+  if action.refusal(past_after(@village, actions_of(@deeds))) is some(refusal) { return refusal }
   deed = Deed { action, at: @now }
   @wait_until(@now + hour)
   @deeds.push(deed)

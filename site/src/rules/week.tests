@@ -1,10 +1,11 @@
-import ./spot { at }
+import ./founding { untouched_village }
+import ./spot { all_spots, at }
 
 const acorn = Action.plant(:oak, at("C3"))
 const ditch = Action.dig(at("E8"))
 
 test "a deed takes an hour, and one that's refused takes no time" {
-  var week = Week()
+  var week = Week(1)
   expect week.act(acorn) is none
   expect week.act(acorn) == :occupied
   expect week.deeds == [Deed { action: acorn, at: Day.monday.at(8) }]
@@ -12,7 +13,7 @@ test "a deed takes an hour, and one that's refused takes no time" {
 }
 
 test "the day's last deed ends at dusk, and nothing is done after it" {
-  var week = Week()
+  var week = Week(1)
   week.wait_until(Day.monday.dusk() - 1)
   expect week.act(acorn) is none
   expect week.is_evening()
@@ -20,7 +21,7 @@ test "the day's last deed ends at dusk, and nothing is done after it" {
 }
 
 test "sleeping twice skips no day, and there's no day after Friday" {
-  var week = Week()
+  var week = Week(1)
   for day in Day.all {
     expect week.now == day.dawn()
     week.wait_until(1_000_000)
@@ -32,7 +33,7 @@ test "sleeping twice skips no day, and there's no day after Friday" {
 }
 
 test "living a day again keeps the days before it" {
-  var week = Week()
+  var week = Week(1)
   _ = week.act(acorn)
   week.wait_until(Day.monday.dusk())
   week.sleep()
@@ -43,7 +44,7 @@ test "living a day again keeps the days before it" {
 }
 
 test "a saved week can't have deeds from its own future" {
-  var week = Week()
+  var week = Week(1)
   _ = week.act(acorn)
   saved = json.encode(week)
   expect json.try_decode<Week>(saved) == week
@@ -76,8 +77,11 @@ test "a saved week gives each deed its hour, or what was left of the day" {
 
 type Step = act(Action) | wait(minutes: u8) | rest | sleep | relive_day
 
-test "any week that's played can be saved and read again" (steps: List<Step>) {
-  var week = Week()
+test "any week that's played can be saved and read again" (
+  village: VillageNumber,
+  steps: List<Step>,
+) {
+  var week = Week(village)
   for step in steps {
     match step {
       :act(action) => _ = week.act(action)
@@ -88,5 +92,29 @@ test "any week that's played can be saved and read again" (steps: List<Step>) {
     }
 
     expect json.try_decode<Week>(json.encode(week)) == week
+  }
+}
+
+test "a save names a village from 1 to 100, or none" {
+  for (village, is_read) in [
+    ("1", true),
+    ("100", true),
+    ("0", false),
+    ("101", false),
+    ("2.5", false),
+    (`"oak"`, false),
+  ] {
+    save = `{"deeds":[],"now":480,"village":` + "{village}}"
+    expect (json.try_decode<Week>(save) is not none) == is_read
+  }
+}
+
+test "a save is checked against its own village's land" {
+  village: VillageNumber = each(1..=100)
+  for spot in all_spots {
+    deeds = json.encode([Deed { action: :dig(spot), at: 480 }])
+    save = `{"now":540,"deeds":` + deeds + `,"village":` + "{village}}"
+    expect (json.try_decode<Week>(save) is not none)
+      == untouched_village(village).plot(spot).is_open_meadow()
   }
 }

@@ -4,23 +4,23 @@ import ./replay { present_after, replay }
 import ./spot { at }
 
 fn pleases(asker: Str, actions: [Action]) -> Bool {
-  wish_of(asker).is_met_in(present_after(actions))
+  wish_of(asker).is_met_in(present_after(1, actions))
 }
 
-expect wishes.all(wish => wish.asked < wish.due and not wish.is_met_in(present_after([])))
+expect wishes.all(wish => wish.asked < wish.due and not wish.is_met_in(present_after(1, [])))
 expect Set.of(wishes.map(wish => wish.asker)).size == wishes.size
 
 test "every wish can be granted without undoing an earlier one" {
   var actions = List<Action>()
   for i, wish in wishes {
     for action in answer_to(wish.asker) {
-      expect not wish.is_met_in(present_after(actions))
+      expect not wish.is_met_in(present_after(1, actions))
       actions.push(action)
-      present = present_after(actions)
+      present = present_after(1, actions)
       expect wishes[..i].all(earlier => earlier.is_met_in(present))
     }
 
-    expect wish.is_met_in(present_after(actions))
+    expect wish.is_met_in(present_after(1, actions))
   }
 }
 
@@ -54,5 +54,5 @@ test "a stone is warm only out of the shade" {
 test "a ditch that no water reaches isn't a pond" { expect not pleases("Noor", [:dig(at("D8"))]) }
 
 test "a sapling isn't yet a tree to hang a swing from" {
-  expect not wish_of("Mabel").is_met_in(replay(answer_to("Mabel"), years: 24).village)
+  expect not wish_of("Mabel").is_met_in(replay(1, answer_to("Mabel"), years: 24).village)
 }

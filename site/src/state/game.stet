@@ -8,16 +8,17 @@ import ../rules/replay { past_after, replay }
 import ../rules/week { Week, actions_of }
 import ../rules/wishes { wishes }
 
-fn week_if_none_is_saved() -> Week { Week() }
+fn week_if_none_is_saved() -> Week { Week(1) }
 
 live saved = storage.slot("week", week_if_none_is_saved())
 
 pub live week = @saved.value
+pub live village_number = @week.village
 pub live now = @week.now
 pub live deeds = @week.deeds
 pub live actions = actions_of(@deeds)
-pub live past = past_after(@actions)
-pub live events = replay(@actions).events
+pub live past = past_after(@village_number, @actions)
+pub live events = replay(@village_number, @actions).events
 pub live history = History(@deeds)
 pub live requests = ledger.requests(@history, @now)
 
@@ -76,7 +77,7 @@ pub fn begin_next_day() { change_if_still(@week, it => it.sleep()) }
 // Returns false if the week has moved on from that evening.
 pub fn relive_day(evening: Week) -> Bool { change_if_still(evening, it => it.relive_day()) }
 
-pub fn start_over() { @saved.set(Week()) }
+pub fn start_over() { @saved.set(Week(1)) }
 
 // A minute passes in the village for each second here. The wait starts again whenever the time
 // changes, so that two open windows don't make the clocks run twice as fast.

@@ -27,7 +27,7 @@ pub live requests = match @old_news {
 pub live village = if @year == century {
   game.history.present()
 } else {
-  replay(game.actions, years: @year).village
+  replay(game.village_number, game.actions, years: @year).village
 }
 
 pub fn act(action: Action) -> Refusal? {

@@ -2,6 +2,7 @@
 import ../rules/action { Action }
 import ../rules/clock { calendar_year }
 import ../rules/fate { Change, Fate }
+import ../rules/founding { VillageNumber }
 import ../rules/growth { Event }
 import ../rules/loss { Reason, reasons, speaks_for_itself }
 import ../rules/replay { replay }
@@ -88,9 +89,9 @@ fn describe_fate(fate: Fate, root: Spot) -> Text {
 // The events that a deed brought about, and those that now never happen.
 pub data Consequences { caused: List<Event>, prevented: List<Event> }
 
-pub fn consequences(actions: [Action], deed: Int) -> Consequences {
-  before = replay(actions[..deed]).events
-  after = replay(actions[..deed + 1]).events
+pub fn consequences(number: VillageNumber, actions: [Action], deed: Int) -> Consequences {
+  before = replay(number, actions[..deed]).events
+  after = replay(number, actions[..deed + 1]).events
   Consequences {
     caused: after.filter(event => not before.has(event)),
     prevented: before.filter(event => not after.has(event)),

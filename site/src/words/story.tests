@@ -2,7 +2,7 @@ import ../rules/fixtures { answer_to, wish_of }
 import ../rules/spot { at }
 
 fn why_last(asker: Str, actions: [Action]) -> Text? {
-  sentences = explain_loss(Change(actions, actions.size - 1), wish_of(asker))
+  sentences = explain_loss(Change(1, actions, actions.size - 1), wish_of(asker))
   if sentences.is_empty() { none } else { sentences.join(" ") }
 }
 
@@ -94,7 +94,7 @@ test "an oak that comes a generation later is too young to give shade" {
 }
 
 test "a deed's consequences leave out what would have happened anyway" {
-  story = consequences([:dig(at("G4"))], 0)
+  story = consequences(1, [:dig(at("G4"))], 0)
   expect story.caused.map(describe_event) == ["In 1947 the oak at I5 rotted in the wet ground."]
   expect story.prevented.map(describe_event) == [
     "In 1954 a jay carried an acorn from I5 to I7.",
