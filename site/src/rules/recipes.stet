@@ -83,6 +83,7 @@ fn Garden.pond(self, spot: Spot, toward: Int) -> List<Action>? {
 
 fn Garden.mill_race(self, race: Spot, toward: Int) -> List<Action>? {
   if @past.plot(try race.shifted(-1, 0)).ground != :built(:mill) { return none }
+  if @past.plot(race).water != :dry { return none }
   (inlet, outlet) = (try race.shifted(toward, -1), try race.shifted(toward, 1))
   dam = try race.shifted(2 * toward, 0)
   if not @is_brook(dam) or [inlet, outlet].any(spot => not @past.plot(spot).is_open_meadow()) {

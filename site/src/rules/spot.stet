@@ -67,6 +67,14 @@ pub fn Area.spots(self) -> List<Spot> {
   spots
 }
 
+// Whether the two overlap or touch, by a side or a corner.
+pub fn Area.meets(self, other: Area) -> Bool {
+  @from.column <= other.to.column + 1
+    and other.from.column <= @to.column + 1
+    and @from.row <= other.to.row + 1
+    and other.from.row <= @to.row + 1
+}
+
 pub fn Area.name(self) -> Text {
   if @from == @to { @from.name() } else { "{@from.name()}–{@to.name()}" }
 }

@@ -1,5 +1,6 @@
 // Who asks for what during the week. The places are close together on purpose, so that the easy
 // answer to one wish is often the end of another.
+import ./action { Action }
 import ./clock { Day, Time }
 import ./need { Need }
 import ./spot { Area, Spot, area }
@@ -7,6 +8,9 @@ import ./village { Village }
 
 pub data Wish { key asker: Text, plea: Text, need: Need, area: Area, asked: Time, due: Time }
   where asked < due
+
+// A wish, with the actions that grant it once those before it have been answered.
+pub data Answer { wish: Wish, actions: List<Action> }
 
 pub fn Wish.is_met_in(self, village: Village) -> Bool {
   claim result == any spot: Spot { @area.has(spot) and @need.exists(village, spot) }
