@@ -3,7 +3,7 @@ import icons { Icon }
 import widgets/dialog
 import ../rules/clock { Day, clock_text }
 import ../rules/ledger { Entry, erasure_count, favors_standing, ledger }
-import ../rules/wishes { Wish, wishes }
+import ../rules/wishes { Wish }
 import ../scene/people { Portrait }
 import ../state/game
 import ../state/morning
@@ -105,7 +105,7 @@ view Verdict() {
   erasures = erasure_count(game.history)
 
   <p id="verdict">
-    {reputation(wishes.size - favors_standing(game.requests), erasures)}
+    {reputation(game.puzzle.wishes.size - favors_standing(game.requests), erasures)}
     " You erased {erasures.with_noun("favor", "favors")} along the way."
   </p>
 }

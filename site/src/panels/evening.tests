@@ -2,7 +2,7 @@ import test_tabs { BrowserTab, css, open_tab, wait }
 import ../player { garden, open_paused, read, rest_until_evening, shows }
 import ../rules/action { Action }
 import ../rules/clock { day_of }
-import ../rules/fixtures { answer_to }
+import ../rules/wishes { answer_to, first_wishes }
 import ../words/tools { Tool }
 
 with test_tabs
@@ -93,7 +93,7 @@ test "a perfect week can be played from start to finish" {
   set_time_limit(120s)
   tab = open_paused()
   for day in Day.all {
-    for wish in wishes.filter(wish => day_of(wish.asked) == day) {
+    for wish in first_wishes.filter(wish => day_of(wish.asked) == day) {
       for action in answer_to(wish.asker) { perform(tab, action) }
     }
 

@@ -1,6 +1,5 @@
 import icons { Icon }
 import ../rules/ledger { favors_standing }
-import ../rules/wishes { wishes }
 import ../state/game
 import ../state/morning
 import ../state/ripple
@@ -11,7 +10,7 @@ pub view Masthead() {
     <h1>"Gardener of Two Centuries"</h1>
     <p id="score">
       <span aria-hidden="true">"♥ "</span>
-      "{favors_standing(ripple.requests)} of {wishes.size} wishes"
+      "{favors_standing(ripple.requests)} of {game.puzzle.wishes.size} wishes"
     </p>
     <div class="row">
       <button class="ghost" on.click={game.set_reading(true)}>

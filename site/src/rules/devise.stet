@@ -3,7 +3,7 @@
 // Saves rely on every throw of these dice, so any change here gives players other wishes.
 import random { Rng }
 import ./action { Action }
-import ./cast { Villager, cast }
+import ./cast { Villager }
 import ./clock { Day, Time }
 import ./founding { VillageNumber, untouched_village }
 import ./need { Need }
@@ -72,7 +72,7 @@ fn Draft.find_next(self, edit dice: Rng) -> Find? {
   spare_stone = dice.choice(stones.filter(spot => not past.plot(spot).is_channel()))
   garden = Garden { past, present: @presents[@presents.size - 1], spare_stone }
   for villager in @line_up(edit dice) {
-    if @answers.any(answer => answer.wish.asker == villager.name) { continue }
+    if @answers.any(answer => answer.wish.asker == villager.title) { continue }
     if not @has_room_for(villager.need) { continue }
     if @find_for(edit dice, villager, garden) is some(find) { return find }
   }
@@ -82,7 +82,7 @@ fn Draft.find_next(self, edit dice: Rng) -> Find? {
 
 // Now and then those who need the most room go first, or the easy wishes would crowd them out.
 fn Draft.line_up(self, edit dice: Rng) -> List<Villager> {
-  var line = dice.sample(cast, cast.size)
+  var line = dice.sample(Villager.all, Villager.all.size)
   if dice.below(3) == 0 {
     roomy = [Need.current, :dead_tree, :shade, :log_bridge]
     overdue = roomy.filter(need => not @answers.any(answer => answer.wish.need == need))
@@ -102,7 +102,7 @@ fn Draft.has_room_for(self, need: Need) -> Bool {
 }
 
 fn Draft.find_for(self, edit dice: Rng, villager: Villager, garden: Garden) -> Find? {
-  claim if result is some(find) { find.answer.wish.asker == villager.name }
+  claim if result is some(find) { find.answer.wish.asker == villager.title }
 
   var trials = 0
   for spot in dice.sample(all_spots, all_spots.size) {
@@ -110,7 +110,15 @@ fn Draft.find_for(self, edit dice: Rng, villager: Villager, garden: Garden) -> F
     actions = dice.choice(garden.recipes(villager.need, spot)) else continue
     area = @choose_area(edit dice, villager.need, spot) else continue
     (asked, due) = choose_hours(edit dice, @answers.size)
-    wish = Wish { asker: villager.name, plea: villager.plea, need: villager.need, area, asked, due }
+    wish = Wish {
+      asker: villager.title,
+      plea: villager.plea,
+      need: villager.need,
+      area,
+      asked,
+      due,
+    }
+
     answer = Answer { wish, actions }
     if @try_out(answer) is some(presents) { return Find { answer, presents } }
     trials += 1

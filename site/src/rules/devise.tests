@@ -1,9 +1,9 @@
 import ./clock { day_of }
 import ./village { Landmark }
-import ./wishes { wishes }
+import ./wishes { first_wishes }
 
 fn wishes_in(number: VillageNumber) -> List<Wish> {
-  if number == 1 { wishes } else { devise(number).map(answer => answer.wish) }
+  if number == 1 { first_wishes } else { devise(number).map(answer => answer.wish) }
 }
 
 fn is_near(spot: Spot, area: Area) -> Bool {
@@ -35,7 +35,9 @@ test "no two villages ask for the same things in the same order, or on the same 
   weeks = List.filled_by(100, i => wishes_in(i + 1))
   expect Set.of(weeks.map(week => week.map(wish => wish.need))).size == 100
   expect Set.of(weeks.map(week => week.map(wish => wish.area.name()).sorted())).size == 100
-  expect cast.all(villager => weeks.any(week => week.any(wish => wish.asker == villager.name)))
+  expect Villager.all.all(
+    villager => weeks.any(week => week.any(wish => wish.asker == villager.title))
+  )
 }
 
 test "a plea names a building or the brook only if that's by its plots" {
@@ -53,5 +55,5 @@ test "a plea names a building or the brook only if that's by its plots" {
 
 test "no plea that can be made at any hour speaks of a time, or of the spring" {
   word = each("day", "morning", "noon", "evening", "night", "morrow", "clock", "week", "spring")
-  expect not cast.any(villager => villager.plea.lower_ascii().contains(word))
+  expect not Villager.all.any(villager => villager.plea.lower_ascii().contains(word))
 }

@@ -1,37 +1,49 @@
 // Every present that there has been, one for each deed, and what each meant for the wishes.
 import ./clock { Time }
+import ./founding { VillageNumber }
+import ./puzzle { Puzzle }
 import ./replay { present_after }
 import ./village { Village }
 import ./week { Deed, actions_of }
 import ./wishes { Wish }
 
 // The present as it was when only the first `count` deeds had been done.
-fn present_with(deeds: [Deed], count: Int) -> Village {
-  present_after(1, actions_of(deeds[..count]))
+fn present_with(number: VillageNumber, deeds: [Deed], count: Int) -> Village {
+  present_after(number, actions_of(deeds[..count]))
 }
 
-pub type History { pub readonly deeds: List<Deed>, presents: List<Village> }
+pub type History {
+  pub readonly puzzle: Puzzle,
+  pub readonly deeds: List<Deed>,
+  presents: List<Village>,
+}
   // No present is ever edited. Each is just what its deeds give.
   claim @presents.size == @deeds.size + 1
-  claim every count in 0..@presents.size { @presents[count] == present_with(@deeds, count) }
+  claim every count in 0..@presents.size {
+    @presents[count] == present_with(@puzzle.village, @deeds, count)
+  }
   claim every i in 1..@deeds.size { @deeds[i - 1].at < @deeds[i].at }
 
-pub fn History.new(deeds: [Deed]) -> History {
+pub fn History.new(puzzle: Puzzle, deeds: [Deed]) -> History {
   require every i in 1..deeds.size { deeds[i - 1].at < deeds[i].at }
-  claim result.deeds == deeds
+  claim result.puzzle == puzzle and result.deeds == deeds
 
-  History { deeds, presents: List.filled_by(deeds.size + 1, count => present_with(deeds, count)) }
+  History {
+    puzzle,
+    deeds,
+    presents: List.filled_by(deeds.size + 1, count => present_with(puzzle.village, deeds, count)),
+  }
 }
 
 pub fn History.present(self) -> Village {
-  claim result == present_with(@deeds, @deeds.size)
+  claim result == present_with(@puzzle.village, @deeds, @deeds.size)
 
   @presents[@deeds.size]
 }
 
 // Whether the thing that was wished for existed after the first `count` deeds.
 pub spec fn History.existed(self, wish: Wish, count: Int) -> Bool {
-  wish.is_met_in(present_with(@deeds, count))
+  wish.is_met_in(present_with(@puzzle.village, @deeds, count))
 }
 
 // Whether someone who watched between two times saw the present that `count` deeds gave. They did

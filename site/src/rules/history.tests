@@ -10,7 +10,7 @@ const axe = Action.fell(at("A4"))
 const poplar = Action.plant(:poplar, at("E7"))
 
 fn monday(hours: [(Int, Action)]) -> History {
-  History(hours.map(((o_clock, action)) => Deed { action, at: Day.monday.at(o_clock) }))
+  History(Puzzle(1), hours.map(((o_clock, action)) => Deed { action, at: Day.monday.at(o_clock) }))
 }
 
 fn at_dusk(asker: Str, history: History) -> Standing {
@@ -31,9 +31,10 @@ test "a deed counts if it's begun before the deadline" {
   lucien = wish_of("Lucien")
   action = Action.plant(:willow, at("D3"))
   dusk = Day.wednesday.dusk()
-  expect History([Deed { action, at: lucien.due - 1 }]).standing(lucien, dusk) == :granted
-  expect History([Deed { action, at: lucien.due }]).standing(lucien, dusk) == :missed
-  expect History([Deed { action, at: lucien.due }]).effect(0, lucien) is none
+  expect History(Puzzle(1), [Deed { action, at: lucien.due - 1 }]).standing(lucien, dusk)
+    == :granted
+  expect History(Puzzle(1), [Deed { action, at: lucien.due }]).standing(lucien, dusk) == :missed
+  expect History(Puzzle(1), [Deed { action, at: lucien.due }]).effect(0, lucien) is none
 }
 
 test "a deed in the very minute of the asking comes after it" {

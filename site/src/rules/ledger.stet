@@ -1,7 +1,7 @@
 // The lists that the page shows: the one that's read out each evening, and the requests so far.
 import ./clock { Day, Time, day_of }
 import ./history { Effect, History, Standing }
-import ./wishes { Wish, nobody_asks_twice, wishes }
+import ./wishes { Wish }
 
 pub type Cause = deed(Int, Effect) | already_there | too_late
 pub data Entry { wish: Wish, at: Time, cause: Cause }
@@ -14,7 +14,7 @@ pub fn Entry.is_good_news(self) -> Bool {
 
 // Whether this really happened to one of the village's wishes, and at this time.
 spec fn Entry.is_true(self, history: History) -> Bool {
-  wishes.has(@wish) and match @cause {
+  history.puzzle.wishes.has(@wish) and match @cause {
     :already_there => @at == @wish.asked and history.existed_when_asked(@wish)
     :too_late => @at == @wish.due and not history.came_in_time(@wish, history.deeds.size)
     :deed(deed, effect) => 0 <= deed < history.deeds.size
@@ -42,6 +42,7 @@ pub fn entries_for_deed(history: History, deed: Int) -> List<Entry> {
     if entry.is_true(history) and entry.deed() == deed { result.has(entry) }
   }
 
+  wishes = history.puzzle.wishes
   var entries = List<Entry>()
   for done, wish in wishes {
     invariant every entry in entries {
@@ -71,7 +72,7 @@ pub fn ledger(history: History, day: Day) -> List<Entry> {
   claim every i in 1..result.size { result[i - 1].at <= result[i].at }
   claim has_no_repeats(result)
 
-  proof nobody_asks_twice()
+  wishes = history.puzzle.wishes
   var entries = List<Entry>()
   for done, wish in wishes {
     invariant has_no_repeats(entries)
@@ -111,7 +112,8 @@ pub data Request { wish: Wish, standing: Standing }
 
 // Everything that has been asked for so far, and how it stands.
 pub fn requests(history: History, now: Time) -> List<Request> {
-  claim result.map(request => request.wish) == wishes.filter(wish => wish.asked <= now)
+  claim result.map(request => request.wish)
+    == history.puzzle.wishes.filter(wish => wish.asked <= now)
   claim every request in result { request.standing == history.standing(request.wish, now) }
 
   // Nobody is shown as content while the thing is missing from the village that's drawn.
@@ -119,7 +121,7 @@ pub fn requests(history: History, now: Time) -> List<Request> {
     if request.standing == :granted { request.wish.is_met_in(history.present()) }
   }
 
-  asked = wishes.filter(wish => wish.asked <= now)
+  asked = history.puzzle.wishes.filter(wish => wish.asked <= now)
   asked.map(wish => Request { wish, standing: history.standing(wish, now) })
 }
 
@@ -140,7 +142,7 @@ pub fn favors_standing(asked: [Request]) -> Int {
 pub fn erasure_count(history: History) -> Int {
   var count = 0
   for deed in 0..history.deeds.size {
-    count += wishes.count(wish => history.effect(deed, wish) == :erased)
+    count += history.puzzle.wishes.count(wish => history.effect(deed, wish) == :erased)
   }
 
   count

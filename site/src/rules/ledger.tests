@@ -1,16 +1,22 @@
 import random
 import ./action { Action }
-import ./fixtures { answer_to }
+import ./founding { VillageNumber }
+import ./puzzle { Puzzle }
 import ./replay { present_after }
 import ./week { Week, actions_of }
 
 // A slow, plain model: someone who stands in the present, looks round every hour and after every
 // deed, and writes down what has changed.
-type Witness { week: Week = Week(1), seen: Map<Text, Standing> = Map(), notes: List<Entry> = [] }
+type Witness {
+  puzzle: Puzzle,
+  week: Week,
+  seen: Map<Text, Standing> = Map(),
+  notes: List<Entry> = [],
+}
 
 fn Witness.look(edit self, now: Time, deed: Int?) {
-  present = present_after(1, actions_of(@week.deeds))
-  for wish in wishes.filter(wish => wish.asked <= now) {
+  present = present_after(@week.village, actions_of(@week.deeds))
+  for wish in @puzzle.wishes.filter(wish => wish.asked <= now) {
     before = @seen.get(wish.asker) else Standing.waiting
     change: (Standing, Cause) = match (before, wish.is_met_in(present), deed) {
       (:waiting, true, none) => (:granted, :already_there)
@@ -35,9 +41,10 @@ fn Witness.spend_hour(edit self, action: Action) {
 
 // Half of the deeds help with today's wishes and half are mischief, since deeds that are wholly
 // random would seldom grant anything.
-fn pick(edit dice: random.Rng, day: Day) -> Action {
-  today = wishes.filter(wish => day_of(wish.asked) == day).flat_map(wish => answer_to(wish.asker))
-  so_far = wishes.filter(wish => wish.asked < day.dusk()).flat_map(wish => answer_to(wish.asker))
+fn pick(edit dice: random.Rng, puzzle: Puzzle, day: Day) -> Action {
+  way = puzzle.way_at(Day.friday.dusk()) else panic("it's Friday evening")
+  today = way.filter(step => day_of(step.deed.at) == day).map(step => step.deed.action)
+  so_far = way.filter(step => step.deed.at < day.dusk()).map(step => step.deed.action)
   earlier = so_far[dice.below(so_far.size)]
   around = earlier.spot().neighbors()
   match dice.below(8) {
@@ -49,13 +56,14 @@ fn pick(edit dice: random.Rng, day: Day) -> Action {
   }
 }
 
-test "each evening's ledger and board say just what a witness saw" {
-  set_time_limit(120s)
-  var dice = random.new(each(0..25)), witness = Witness {}, erasures = 0
+// Plays a week of mischief, and returns how many favors were erased.
+fn check_week(village: VillageNumber, seed: Int) -> Int {
+  puzzle = Puzzle(village)
+  var dice = random.new(seed), witness = Witness { puzzle, week: Week(village) }, erasures = 0
   for day in Day.all {
-    while not witness.week.is_evening() { witness.spend_hour(pick(edit dice, day)) }
+    while not witness.week.is_evening() { witness.spend_hour(pick(edit dice, puzzle, day)) }
     witness.look(day.dusk(), none)
-    history = History(witness.week.deeds)
+    history = History(puzzle, witness.week.deeds)
     entries = ledger(history, day)
     expect entries.map(entry => entry.at) == witness.notes.map(note => note.at)
     expect witness.notes.all(note => entries.has(note))
@@ -69,5 +77,18 @@ test "each evening's ledger and board say just what a witness saw" {
     witness.week.sleep()
   }
 
-  expect erasures > 0
+  erasures
+}
+
+test "each evening's ledger and board say just what a witness saw" {
+  set_time_limit(120s)
+  expect check_week(1, each(0..25)) > 0
+}
+
+test "and so they do in every other village" {
+  set_time_limit(120s)
+  village: VillageNumber = each(2..=100)
+
+  // A week of mischief can happen to erase nothing, and then another is played.
+  expect [0, 1, 2].any(week => check_week(village, 100 * week + village) > 0)
 }

@@ -5,6 +5,7 @@ import ./fixtures { deeds_on }
 import ./founding { untouched_village }
 import ./history { History }
 import ./ledger { requests }
+import ./puzzle { Puzzle }
 import ./spot { Spot, all_spots, side }
 import ./week { Week }
 
@@ -27,7 +28,7 @@ const saved_in_january_2027: Text = [
 test "an old save is still read, and its favors stand as they did" {
   week = json.decode<Week>(saved_in_january_2027)
   expect week.village == 1
-  asked = requests(History(week.deeds), week.now)
+  asked = requests(History(Puzzle(week.village), week.deeds), week.now)
   expect asked.map(request => (request.wish.asker, request.standing)) == [
     ("Edith", :erased(7)),
     ("Pip", :missed),

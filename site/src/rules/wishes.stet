@@ -1,9 +1,9 @@
-// Who asks for what during the week. The places are close together on purpose, so that the easy
-// answer to one wish is often the end of another.
+// Who asks for what in the first village. The places are close together on purpose, so that the
+// easy answer to one wish is often the end of another.
 import ./action { Action }
 import ./clock { Day, Time }
 import ./need { Need }
-import ./spot { Area, Spot, area }
+import ./spot { Area, Spot, area, at }
 import ./village { Village }
 
 pub data Wish { key asker: Text, plea: Text, need: Need, area: Area, asked: Time, due: Time }
@@ -28,7 +28,7 @@ pub fn Wish.found_in(self, village: Village) -> Spot? {
   @area.spots().first_where(spot => @need.is_at(village, spot))
 }
 
-pub const wishes: List<Wish> = [
+pub const first_wishes: List<Wish> = [
   Wish {
     asker: "Edith",
     plea: "My bench bakes by noon, and I’m ninety-one. Could it have been in the shade all along?",
@@ -151,4 +151,24 @@ pub const wishes: List<Wish> = [
   },
 ]
 
-pub proof fn nobody_asks_twice() { claim wishes.all_distinct(wish => wish.asker) }
+pub proof fn nobody_asks_twice() { claim first_wishes.all_distinct(wish => wish.asker) }
+
+// One way to grant each wish in turn, without ever undoing another.
+pub table answer_to(asker: Str) -> List<Action> {
+  "Edith"     => [:plant(:oak, at("A4"))]
+  "Pip"       => [:plant(:oak, at("B9")), :prune(at("B9"))]
+  "Tom"       => [:plant(:poplar, at("E7"))]
+  "Amara"     => [:plant(:apple, at("C5")), :prune(at("C5"))]
+  "Noor"      => [:dig(at("E8")), :dig(at("D8"))]
+  "Mr. Finch" => [:move_stone(at("D7"), at("C1"))]
+  "Lucien"    => [:plant(:willow, at("D3"))]
+  "Greta"     => [:dig(at("G4")), :dig(at("G6")), :move_stone(at("I3"), at("F5"))]
+  "Bryn"      => [:plant(:willow, at("G9")), :prune(at("G9"))]
+  "Dr. Osei"  => [:plant(:willow, at("E4"))]
+  "Mabel"     => [:plant(:oak, at("I2"))]
+  "Kenji"     => [:plant(:willow, at("H7")), :plant(:oak, at("I8"))]
+  "Ms. Vale"  => [:plant(:oak, at("A7"))]
+  "Sam"       => [:plant(:poplar, at("D1"))]
+  "Rosa"      => [:plant(:apple, at("B1"))]
+  else        => []
+}

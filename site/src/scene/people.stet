@@ -1,6 +1,7 @@
 // The villagers, and the small things that turn up once they have what they wanted.
+import ../rules/cast
 import ../rules/need { Need }
-import ../rules/wishes { Wish, wishes }
+import ../rules/wishes { Wish, first_wishes }
 
 const coats: [Literal] = [
   "#9a62a8", "#e2603c", "#35609c", "#e9b23a", "#2f9a8a", "#4c4a58", "#d45d87",
@@ -12,8 +13,12 @@ const hairs: [Literal] = [
   "#e9e6e0", "#b5562b", "#4a3526", "#211a17", "#2d2320", "#8f8a82", "#6b4a2c", "#dcb35c", "#7a3f26",
 ]
 
+// People look the same in every village that they live in.
+const everyone: List<Text> =
+  first_wishes.map(wish => wish.asker) + cast.Villager.all.map(villager => villager.title)
+
 pub view Person(wish: Wish) {
-  number = wishes.find(wish) else 0
+  number = everyone.find(wish.asker) else 0
 
   <path d="M-2 0v-6M2 0v-6" stroke="#40342c" stroke-width="2.4" stroke-linecap="round"/>
   <path d="M-5.5-5q0-12 5.5-12t5.5 12z" fill={coats[number % coats.size]}/>

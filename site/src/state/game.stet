@@ -4,9 +4,9 @@ import widgets/toasts
 import ../rules/action { Action, Refusal }
 import ../rules/history { History }
 import ../rules/ledger
+import ../rules/puzzle { Puzzle }
 import ../rules/replay { past_after, replay }
 import ../rules/week { Week, actions_of }
-import ../rules/wishes { wishes }
 
 fn week_if_none_is_saved() -> Week { Week(1) }
 
@@ -14,17 +14,18 @@ live saved = storage.slot("week", week_if_none_is_saved())
 
 pub live week = @saved.value
 pub live village_number = @week.village
+pub live puzzle = Puzzle(@village_number)
 pub live now = @week.now
 pub live deeds = @week.deeds
 pub live actions = actions_of(@deeds)
 pub live past = past_after(@village_number, @actions)
 pub live events = replay(@village_number, @actions).events
-pub live history = History(@deeds)
+pub live history = History(@puzzle, @deeds)
 pub live requests = ledger.requests(@history, @now)
 
 // The time when somebody next asks for something today.
 pub live next_caller =
-  wishes.map(wish => wish.asked).first_where(time => @now < time < @week.day().dusk())
+  @puzzle.wishes.map(wish => wish.asked).first_where(time => @now < time < @week.day().dusk())
 
 pub var is_paused = false
 pub var is_reading = false

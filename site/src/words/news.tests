@@ -1,10 +1,11 @@
 import ../rules/spot { at }
-import ../rules/wishes { wishes }
+import ../rules/wishes { first_wishes }
 
 // The news, if the first few requests go from one standing to another.
 fn told(changes: [(Standing, Standing)]) -> List<News> {
-  before = List.filled_by(changes.size, i => Request { wish: wishes[i], standing: changes[i].0 })
-  now = List.filled_by(changes.size, i => Request { wish: wishes[i], standing: changes[i].1 })
+  before =
+    List.filled_by(changes.size, i => Request { wish: first_wishes[i], standing: changes[i].0 })
+  now = List.filled_by(changes.size, i => Request { wish: first_wishes[i], standing: changes[i].1 })
   news(before, now, [:dig(at("D3")), :fell(at("A4"))])
 }
 
