@@ -19,7 +19,7 @@ claim before game.start_over() { dialog.confirm returned true }
 
 // Nor can one go round those by making a new week, or by writing the save itself.
 claim never uses Week.new except [game.start_over, game.week_if_none_is_saved]
-claim never uses Storage.set except [game.start_over, game.change_week]
+claim never uses Storage.set except [game.change_week]
 
 view Page() {
   <main class="light" on.keydown={keys.press(event)}>

@@ -56,7 +56,7 @@ fn busiest_week() -> Week {
   var week = Week(1)
   for action in plantings + all_spots.map(spot => Action.prune(spot)) {
     if week.deeds.size == 59 { break }
-    _ = week.act(action)
+    _ = week.act(1, action)
     week.sleep()
   }
 

@@ -1,6 +1,11 @@
 // Steps that the page tests share.
+import json
 import test_tabs { BrowserTab, css, open_tab, wait }
+import ./rules/clock { Day }
+import ./rules/founding { VillageNumber }
+import ./rules/puzzle { Puzzle }
 import ./rules/spot { at }
+import ./rules/week { Week }
 
 pub fn garden(tab: BrowserTab, tool: Str, plots: [Str]) {
   tab.click(tool)
@@ -38,4 +43,15 @@ pub fn rest_until_evening(tab: BrowserTab) {
 pub fn marks(tab: BrowserTab, selector: Str, plot: Str) -> Bool {
   (x, y) = (F64(at(plot).column) - 0.5, F64(at(plot).row) - 0.5)
   tab.count(css("{selector}[x='{x}'][y='{y}']")) == 1
+}
+
+// A save in which the old gardener's way has been followed until this minute.
+pub fn well_played(village: VillageNumber, now: Int) -> Text {
+  way = Puzzle(village).way_at(Day.friday.dusk()) else panic("it's Friday evening")
+  deeds = way.map(step => step.deed).filter(deed => deed.at < now)
+  `{"village":` + "{village}" + `,"deeds":` + json.encode(deeds) + `,"now":` + "{now}}"
+}
+
+pub fn stored_week(tab: BrowserTab) -> Week? {
+  json.try_decode<Week>(try tab.stored(:local, "week"))
 }

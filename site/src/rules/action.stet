@@ -25,6 +25,7 @@ pub type Refusal =
   | brook_bed
   | no_stone
   | too_dark
+  | other_village
 
 // Where the gardener stands when it's done.
 pub fn Action.spot(self) -> Spot {

@@ -35,7 +35,7 @@ fn Witness.look(edit self, now: Time, deed: Int?) {
 fn Witness.spend_hour(edit self, action: Action) {
   start = copy @week.now
   @look(start, none)
-  if @week.act(action) is none { @look(start, @week.deeds.size - 1) }
+  if @week.act(@week.village, action) is none { @look(start, @week.deeds.size - 1) }
   @week.wait_until(start + 60)
 }
 

@@ -15,7 +15,7 @@ test "in every village, the old gardener's way grants all fifteen wishes and era
     }
 
     expect week.now == step.deed.at
-    expect week.act(step.deed.action) is none
+    expect week.act(week.village, step.deed.action) is none
   }
 
   history = History(puzzle, week.deeds)

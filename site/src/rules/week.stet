@@ -43,13 +43,15 @@ pub fn Week.day(self) -> Day { day_of(@now) }
 pub fn Week.is_evening(self) -> Bool { @now == @day().dusk() }
 
 // Adds a deed, which takes an hour or what's left of the day. If it can't be done, returns why.
-pub fn Week.act(edit self, action: Action) -> Refusal? {
+pub fn Week.act(edit self, aimed_in: VillageNumber, action: Action) -> Refusal? {
   spec is_light = old @now < (old self).day().dusk()
-  claim (result is none) == (is_light and can_follow(@village, actions_of(old @deeds), action))
+  claim (result is none)
+    == (aimed_in == @village and is_light and can_follow(@village, actions_of(old @deeds), action))
   claim if result is none { @deeds == old @deeds + [Deed { action, at: old @now }] }
   claim if result is none { @now == min(old @now + 60, (old self).day().dusk()) }
   claim if result is not none { identical(self, old self) }
 
+  if aimed_in != @village { return :other_village }
   if @is_evening() { return :too_dark }
   if action.refusal(past_after(@village, actions_of(@deeds))) is some(refusal) { return refusal }
   deed = Deed { action, at: @now }

@@ -6,8 +6,8 @@ const ditch = Action.dig(at("E8"))
 
 test "a deed takes an hour, and one that's refused takes no time" {
   var week = Week(1)
-  expect week.act(acorn) is none
-  expect week.act(acorn) == :occupied
+  expect week.act(1, acorn) is none
+  expect week.act(1, acorn) == :occupied
   expect week.deeds == [Deed { action: acorn, at: Day.monday.at(8) }]
   expect week.now == Day.monday.at(9)
 }
@@ -15,9 +15,9 @@ test "a deed takes an hour, and one that's refused takes no time" {
 test "the day's last deed ends at dusk, and nothing is done after it" {
   var week = Week(1)
   week.wait_until(Day.monday.dusk() - 1)
-  expect week.act(acorn) is none
+  expect week.act(1, acorn) is none
   expect week.is_evening()
-  expect week.act(ditch) == :too_dark
+  expect week.act(1, ditch) == :too_dark
 }
 
 test "sleeping twice skips no day, and there's no day after Friday" {
@@ -34,18 +34,18 @@ test "sleeping twice skips no day, and there's no day after Friday" {
 
 test "living a day again keeps the days before it" {
   var week = Week(1)
-  _ = week.act(acorn)
+  _ = week.act(1, acorn)
   week.wait_until(Day.monday.dusk())
   week.sleep()
   morning = copy week
-  _ = week.act(ditch)
+  _ = week.act(1, ditch)
   week.relive_day()
   expect week == morning
 }
 
 test "a saved week can't have deeds from its own future" {
   var week = Week(1)
-  _ = week.act(acorn)
+  _ = week.act(1, acorn)
   saved = json.encode(week)
   expect json.try_decode<Week>(saved) == week
   expect json.try_decode<Week>(saved.replace(`"now":540`, `"now":480`)) is none
@@ -84,7 +84,7 @@ test "any week that's played can be saved and read again" (
   var week = Week(village)
   for step in steps {
     match step {
-      :act(action) => _ = week.act(action)
+      :act(action) => _ = week.act(week.village, action)
       :wait(minutes) => week.wait_until(week.now + minutes)
       :rest => week.wait_until(week.day().dusk())
       :sleep => week.sleep()

@@ -56,7 +56,11 @@ fn change_week<R: Owned>(change: pure fn(edit Week) -> R) -> R {
   @saved.change(change)
 }
 
-pub fn act(action: Action) -> Refusal? { change_week(it => it.act(action)) }
+// The deed is aimed in the village that this tab shows, which another tab may have left.
+pub fn act(action: Action) -> Refusal? {
+  shown = copy @village_number
+  change_week(it => it.act(shown, action))
+}
 
 // Another tab may have changed the week since it was `seen`, and a choice that suited one week
 // could cost a whole day of another. Returns whether the change was made.
@@ -78,7 +82,7 @@ pub fn begin_next_day() { change_if_still(@week, it => it.sleep()) }
 // Returns false if the week has moved on from that evening.
 pub fn relive_day(evening: Week) -> Bool { change_if_still(evening, it => it.relive_day()) }
 
-pub fn start_over() { @saved.set(Week(1)) }
+pub fn start_over() { change_week(it => it = Week(it.village)) }
 
 // A minute passes in the village for each second here. The wait starts again whenever the time
 // changes, so that two open windows don't make the clocks run twice as fast.

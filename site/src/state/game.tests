@@ -30,7 +30,7 @@ test "a tab that missed the start of a new week doesn't run its Monday down" {
 
 fn saved_week(acorn: Str, now: Time) -> Text {
   var played = Week(1)
-  _ = played.act(:plant(:oak, at(acorn)))
+  _ = played.act(1, :plant(:oak, at(acorn)))
   while played.now < now {
     played.sleep()
     played.wait_until(now)

@@ -24,6 +24,16 @@ task empty_hands {
   put_back()
 }
 
+// Nothing that was lifted or aimed in one village is carried into another.
+task leave_village {
+  restart on game.village_number
+
+  @lifted = none
+  @cursor = none
+  @awaits_second_tap = false
+  if @refusal != :other_village { @refusal = none }
+}
+
 pub fn put_back() {
   @lifted = none
   @awaits_second_tap = false

@@ -1,5 +1,6 @@
 // Which year the later view shows. After a deed, it runs through the century from the start.
 import ../rules/action { Action, Refusal }
+import ../rules/founding { VillageNumber }
 import ../rules/growth { century }
 import ../rules/ledger { Request }
 import ../rules/replay { replay }
@@ -11,7 +12,7 @@ const milliseconds_per_year = 28.0
 pub var year = century
 
 // The requests as they stood before the deed that's on its way, which is the last of `deeds`.
-data OldNews { requests: List<Request>, deeds: List<Deed> }
+data OldNews { requests: List<Request>, village: VillageNumber, deeds: List<Deed> }
 
 var old_news: OldNews? = none
 
@@ -20,7 +21,7 @@ pub live is_traveling = @old_news is not none
 // The present doesn't hear of a deed until its ripple gets there, or the deeds change again. Old
 // requests that outlived their deeds would blame whichever had taken their places.
 pub live requests = match @old_news {
-  some(news) if game.deeds == news.deeds => news.requests
+  some(news) if game.village_number == news.village and game.deeds == news.deeds => news.requests
   else => game.requests
 }
 
@@ -31,7 +32,12 @@ pub live village = if @year == century {
 }
 
 pub fn act(action: Action) -> Refusal? {
-  news = OldNews { requests: game.requests, deeds: game.deeds + [Deed { action, at: game.now }] }
+  news = OldNews {
+    requests: game.requests,
+    village: game.village_number,
+    deeds: game.deeds + [Deed { action, at: game.now }],
+  }
+
   refusal = game.act(action)
   if refusal is none { travel(news) }
   refusal
@@ -41,6 +47,13 @@ pub fn look_at(chosen: Int) {
   travel.stop()
   @old_news = none
   @year = chosen
+}
+
+// A new village is first seen in the present.
+task arrive {
+  restart on game.village_number
+
+  look_at(century)
 }
 
 action travel(news: OldNews) {

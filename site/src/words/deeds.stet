@@ -31,6 +31,7 @@ pub table explain_refusal(refusal: Refusal) -> Str {
   :brook_bed      => "The brook’s own bed can’t be filled. A stone will dam it."
   :no_stone       => "There’s no stone there to lift."
   :too_dark       => "It’s too dark to garden."
+  :other_village  => "Another tab had already left that village, so nothing was done."
 }
 
 pub fn describe_plot(plot: Plot) -> Text {
