@@ -7,18 +7,21 @@ import ./panels/journal { Journal }
 import ./panels/masthead { Masthead }
 import ./panels/past { Past }
 import ./panels/present { Present }
+import ./panels/signpost { Signpost }
 import ./panels/timeline { Timeline }
 import ./panels/toolshed { Toolshed }
 import ./rules/week { Week }
 import ./state/game
 import ./state/keys
+import ./state/morning
 
 // No handler forgets deeds without asking first.
 claim before Week.relive_day(_) { dialog.confirm returned true }
 claim before game.start_over() { dialog.confirm returned true }
+claim before game.go_to(_) { dialog.confirm returned true }
 
 // Nor can one go round those by making a new week, or by writing the save itself.
-claim never uses Week.new except [game.start_over, game.week_if_none_is_saved]
+claim never uses Week.new except [game.start_over, game.go_to, game.week_if_none_is_saved]
 claim never uses Storage.set except [game.change_week]
 
 view Page() {
@@ -32,6 +35,7 @@ view Page() {
       <Board/>
     </div>
     if game.is_reading { <Almanac on.close={game.set_reading(false)}/> }
+    if morning.is_choosing { <Signpost/> }
     <Crier/>
     <dialog.ConfirmDialog/>
     <tooltips.Tooltips/>

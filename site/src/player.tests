@@ -55,3 +55,14 @@ pub fn well_played(village: VillageNumber, now: Int) -> Text {
 pub fn stored_week(tab: BrowserTab) -> Week? {
   json.try_decode<Week>(try tab.stored(:local, "week"))
 }
+
+pub fn ask_for_village(tab: BrowserTab, typed: Str) {
+  tab.click(css("#village"))
+  tab.type("Village number", typed)
+  tab.click("Go")
+}
+
+pub fn go_to(tab: BrowserTab, village: Int) {
+  ask_for_village(tab, "{village}")
+  tab.click("Go to village {village}")
+}

@@ -2,6 +2,7 @@
 import icons { Icon }
 import widgets/dialog
 import ../rules/clock { Day, clock_text }
+import ../rules/founding { village_after }
 import ../rules/ledger { Entry, erasure_count, favors_standing, ledger }
 import ../rules/wishes { Wish }
 import ../scene/people { Portrait }
@@ -44,7 +45,10 @@ pub view Evening() {
             "Begin {tomorrow.title}"
           </button>
         } else {
-          <button class="primary" on.click={morning.start_over()}>"Play again"</button>
+          <button on.click={morning.start_over()}>"Play again"</button>
+          <button class="primary" on.click={morning.go_to(village_after(game.village_number))}>
+            "Next village"
+          </button>
         }
       </div>
     </dialog.Dialog>

@@ -134,7 +134,8 @@ test "dusk doesn't bury the question about starting over" {
 }
 
 test "however the evening comes, its ledger waits for any dialog that's open" {
-  (opener, closer) = each(("Start over", "Cancel"), ("Almanac", "Close"))
+  (opener, closer) =
+    each(("Start over", "Cancel"), ("Almanac", "Close"), ("Village 1", "Stay here"))
   tab = open_paused()
   tab.store(:local, "week", `{"deeds":[],"now":1195}`)
   is_by_last_deed = each(true, false)

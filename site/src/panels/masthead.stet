@@ -13,6 +13,15 @@ pub view Masthead() {
       "{favors_standing(ripple.requests)} of {game.puzzle.wishes.size} wishes"
     </p>
     <div class="row">
+      <button
+        id="village"
+        class="ghost"
+        aria-haspopup="dialog"
+        data-tip="Go to another village"
+        on.click={morning.set_choosing(true)}
+      >
+        <Icon name={icons.signpost}/>"Village {game.village_number}"
+      </button>
       <button class="ghost" on.click={game.set_reading(true)}>
         <Icon name={icons.book_open}/>"Almanac"
       </button>

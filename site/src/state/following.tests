@@ -1,6 +1,6 @@
 // What a tab does when another one changes village.
 import test_tabs { css, open_blank_tab, wait }
-import ../player { garden, garden_and_watch, open_paused, read, stored_week, well_played }
+import ../player { garden, go_to, open_paused, read, stored_week, well_played }
 import ../rules/founding { VillageNumber, untouched_village }
 import ../rules/spot { at }
 import ../rules/week { Week }
@@ -15,6 +15,16 @@ fn lookalike(plots: [Str]) -> VillageNumber {
   }
 
   panic("no village is alike")
+}
+
+test "two tabs follow each other from village to village" {
+  set_time_limit(120s)
+  (first, second) = (open_paused(), open_paused())
+  garden(first, "Stone", ["H9"])
+  go_to(second, 2)
+  expect read(first, "#village") == ["Village 2"] and first.count(css(".lifted")) == 0
+  go_to(first, 1)
+  expect read(second, "#village") == ["Village 1"] and first.count(css(".lifted")) == 0
 }
 
 test "a tab follows to another village with no stone in hand, and no plot marked" {

@@ -2,6 +2,7 @@
 import storage
 import widgets/toasts
 import ../rules/action { Action, Refusal }
+import ../rules/founding { VillageNumber }
 import ../rules/history { History }
 import ../rules/ledger
 import ../rules/puzzle { Puzzle }
@@ -83,6 +84,8 @@ pub fn begin_next_day() { change_if_still(@week, it => it.sleep()) }
 pub fn relive_day(evening: Week) -> Bool { change_if_still(evening, it => it.relive_day()) }
 
 pub fn start_over() { change_week(it => it = Week(it.village)) }
+
+pub fn go_to(village: VillageNumber) { change_week(it => it = Week(village)) }
 
 // A minute passes in the village for each second here. The wait starts again whenever the time
 // changes, so that two open windows don't make the clocks run twice as fast.

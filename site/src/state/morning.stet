@@ -1,12 +1,16 @@
-// The three ways to come to a new morning.
+// The four ways to come to a new morning.
 import widgets/dialog
 import widgets/toasts
+import ../rules/founding { VillageNumber }
 import ../rules/growth { century }
 import ./game
 import ./hand
 import ./ripple
 
-pub live is_asking = relive_day.running or start_over.running
+pub var is_choosing = false
+pub live is_asking = @is_choosing or relive_day.running or start_over.running or go_to.running
+
+pub fn set_choosing(is_open: Bool) { @is_choosing = is_open }
 
 pub fn begin_next_day() {
   game.begin_next_day()
@@ -40,6 +44,21 @@ pub action start_over() {
     is_destructive: true,
   ) {
     game.start_over()
+    wake_up()
+  }
+}
+
+pub action go_to(village: VillageNumber) {
+  skip if running
+
+  @is_choosing = false
+  if await dialog.confirm(
+    "Begin a new week in village {village}?",
+    detail: "All of your deeds will be lost.",
+    accept: "Go to village {village}",
+    is_destructive: true,
+  ) {
+    game.go_to(village)
     wake_up()
   }
 }
