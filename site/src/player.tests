@@ -1,11 +1,13 @@
 // Steps that the page tests share.
 import json
 import test_tabs { BrowserTab, css, open_tab, wait }
+import ./rules/action { Action }
 import ./rules/clock { Day }
 import ./rules/founding { VillageNumber }
 import ./rules/puzzle { Puzzle }
 import ./rules/spot { at }
 import ./rules/week { Week }
+import ./words/tools { Tool }
 
 pub fn garden(tab: BrowserTab, tool: Str, plots: [Str]) {
   tab.click(tool)
@@ -65,4 +67,19 @@ pub fn ask_for_village(tab: BrowserTab, typed: Str) {
 pub fn go_to(tab: BrowserTab, village: Int) {
   ask_for_village(tab, "{village}")
   tab.click("Go to village {village}")
+}
+
+pub fn perform(tab: BrowserTab, action: Action) {
+  plot = action.spot().name()
+  match action {
+    :plant(species, _) => {
+      tool = Tool.all.first_where(tool => tool.sows == species) else panic("no tool sows it")
+      garden(tab, tool.title, [plot])
+    }
+    :prune(_) => garden(tab, "Prune", [plot])
+    :fell(_) => garden(tab, "Fell", [plot])
+    :dig(_) => garden(tab, "Dig", [plot])
+    :fill(_) => garden(tab, "Fill", [plot])
+    :move_stone(from, _) => garden(tab, "Stone", [from.name(), plot])
+  }
 }

@@ -35,6 +35,7 @@ p { margin: 0 }
 
 h2 { margin: 0; color: inherit; font: 700 1.9rem/1.2 var(--font-heading); outline: none }
 #verdict { margin-top: 0.6rem; font: italic 1.15rem/1.3 var(--font-heading) }
+.night button { margin-top: 0.7rem; background: var(--sheet); color: var(--ink) }
 
 .pages { display: grid; gap: 1rem; padding: 1.1rem 1.5rem; overflow-y: auto }
 .pages p { color: var(--faint-ink) }

@@ -11,12 +11,15 @@ import ../state/morning
 import ../words/deeds { describe_action }
 import ../words/needs { describe_wish }
 import ./board { Blame }
+import ./way { Way }
 
 // The ledger opens by itself once no other dialog is open, and can be put down to look at the
 // village.
 pub view Evening() {
   var is_open = false
+  var is_reading_way = false
   live day = game.week.day()
+  live way = game.puzzle.way_at(game.now)
 
   task open_in_turn {
     await until not morning.is_asking and not game.is_reading
@@ -35,8 +38,19 @@ pub view Evening() {
           "Favors standing tonight: {favors_standing(game.requests)} of {game.requests.size}"
         </p>
         if @day.next() is none { <Verdict/> }
+        if @way is not none {
+          <button class="small" on.click={@is_reading_way = not @is_reading_way}>
+            if @is_reading_way { "Back to the ledger" } else { "Read the old gardener’s way" }
+          </button>
+        }
       </div>
-      <div class="pages"><Pages day={@day}/></div>
+      <div class="pages" key={@is_reading_way}>
+        if @is_reading_way and @way is some(steps) {
+          <Way steps={steps}/>
+        } else {
+          <Pages day={@day}/>
+        }
+      </div>
       <div class="ways-on">
         <button class="ghost" on.click={morning.relive_day()}>"Live {@day.title} again"</button>
         <button class="ghost" on.click={@is_open = false}>"Look around"</button>

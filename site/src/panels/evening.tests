@@ -1,9 +1,7 @@
 import test_tabs { BrowserTab, css, open_tab, wait }
-import ../player { garden, open_paused, read, rest_until_evening, shows }
-import ../rules/action { Action }
+import ../player { garden, open_paused, perform, read, rest_until_evening, shows }
 import ../rules/clock { day_of }
 import ../rules/wishes { answer_to, first_wishes }
-import ../words/tools { Tool }
 
 with test_tabs
 
@@ -72,21 +70,6 @@ test "a day can be lived again and the week begun again, but only after asking" 
   tab.click("Back to Monday")
   expect read(tab, "#present h2") == ["2027"] and read(tab, "#journal b").is_empty()
   expect read(tab, ".notice h3") == ["Edith: shade at B3"]
-}
-
-fn perform(tab: BrowserTab, action: Action) {
-  plot = action.spot().name()
-  match action {
-    :plant(species, _) => {
-      tool = Tool.all.first_where(tool => tool.sows == species) else panic("no tool sows it")
-      garden(tab, tool.title, [plot])
-    }
-    :prune(_) => garden(tab, "Prune", [plot])
-    :fell(_) => garden(tab, "Fell", [plot])
-    :dig(_) => garden(tab, "Dig", [plot])
-    :fill(_) => garden(tab, "Fill", [plot])
-    :move_stone(from, _) => garden(tab, "Stone", [from.name(), plot])
-  }
 }
 
 test "a perfect week can be played from start to finish" {

@@ -31,7 +31,7 @@ pub view Masthead() {
       if not game.week.is_evening() {
         <ClockButtons/>
       } else if not ripple.is_traveling {
-        <Evening/>
+        <Evening key={game.village_number}/>
       }
     </div>
   </header>
