@@ -17,7 +17,7 @@ pub view Land(village: Village) {
 
   <Coordinates/>
   <g transform={ground_plane}>
-    <Meadow/>
+    <Meadow village={village}/>
     // This inner picture cuts the brook off at the edge of the land.
     <svg x="-0.5" y="-0.5" width="9" height="9" viewBox="-0.5 -0.5 9 9">
       <Channels village={village}/>
@@ -49,19 +49,24 @@ view Coordinates() {
   }
 }
 
-view Meadow() {
+view Meadow(village: Village) {
   <rect x="-0.5" y="-0.5" width="9" height="9" fill="#a5cb6e"/>
   for spot in all_spots key spot.index() {
     if spot.index() % 2 == 0 { <Square spot={spot} fill="#aed378"/> }
   }
 
-  <path class="lane" d="M.5 8.5V.5H3.2M5.6 .5H8.4M.5 6.5H3.2"/>
+  <path class="lane" d="M.5 8.5V.5H3.2M5.6 .5H8.4M.5 6.5H{lower_lane_length(village)}.2"/>
   for i in 0..70 {
     // Stepping by numbers with no common factor scatters the flowers, the same way each time.
     x = F64(i * 37 % 87) / 10.0 - 0.3
     y = F64(i * i * 11 % 83) / 10.0 - 0.1
     <circle class="flower-{i % 3}" cx={x} cy={y} r="0.03"/>
   }
+}
+
+// It stops short of the brook, which never comes nearer to the street than column C.
+fn lower_lane_length(village: Village) -> Int {
+  area("B7", "D7").spots().find_where(spot => village.plot(spot).ground == :bed) else 3
 }
 
 view Channels(village: Village) {
