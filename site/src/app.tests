@@ -2,6 +2,7 @@ import json
 import test_tabs { css, open_tab, wait }
 import ./player { garden, open_paused, read }
 import ./rules/action { Action }
+import ./rules/founding { VillageNumber }
 import ./rules/spot { all_spots, at }
 import ./rules/tree { Species }
 import ./rules/week { Deed, Week }
@@ -50,13 +51,13 @@ test "resting goes to each caller in turn, and then to the evening" {
   expect tab.texts(css("#past .clock b")) == ["20:00"]
 }
 
-// There's a deed in every hour but the last. Trees go on all 51 free plots, and some are pruned.
-fn busiest_week() -> Week {
+// There's a deed in every hour but the last. Trees go on all the free plots, and some are pruned.
+fn busiest_week(village: VillageNumber) -> Week {
   plantings = all_spots.map(spot => Action.plant(Species.all[spot.index() % 4], spot))
-  var week = Week(1)
+  var week = Week(village)
   for action in plantings + all_spots.map(spot => Action.prune(spot)) {
     if week.deeds.size == 59 { break }
-    _ = week.act(1, action)
+    _ = week.act(village, action)
     week.sleep()
   }
 
@@ -66,8 +67,11 @@ fn busiest_week() -> Week {
 test "the longest possible week loads, and takes its last deed" {
   set_time_limit(120s)
   tab = open_paused()
-  tab.store(:local, "week", json.encode(busiest_week()))
-  garden(tab, "Fell", ["B9"])
+
+  // Village 70's wishes take the longest to make up.
+  week = busiest_week(each(1, 70))
+  tab.store(:local, "week", json.encode(week))
+  garden(tab, "Fell", [if week.village == 1 { "B9" } else { week.deeds[0].action.spot().name() }])
   expect read(tab, "#journal b").size == 60
 }
 

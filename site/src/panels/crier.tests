@@ -1,5 +1,5 @@
 import test_tabs { css, wait }
-import ../player { garden, garden_and_watch, open_paused, read, rest_until_evening }
+import ../player { garden, garden_and_watch, open_paused, read, rest_until_evening, well_played }
 
 with test_tabs
 
@@ -26,4 +26,15 @@ test "a deed that erases two favors gets one notice, and so does one that restor
   expect tab.count(css(".toast")) == 1 and tab.is_visible("Tom’s and Noor’s favors are restored.")
   rest_until_evening(tab)
   expect read(tab, "#erased .blame") == reasons
+}
+
+test "damming the brook at the end of a perfect week gets one notice, which names everyone" {
+  set_time_limit(120s)
+  tab = open_paused()
+  tab.store(:local, "week", well_played(1, 6700))
+  tab.reload()
+  garden_and_watch(tab, "Stone", ["H9", "E2"])
+  losers = read(tab, ".notice.is-erased h3")
+  expect losers.size >= 8 and tab.count(css(".toast")) == 1
+  expect losers.all(heading => tab.has_text(css(".toast"), "{heading.cut(':').0}’s"))
 }

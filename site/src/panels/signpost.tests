@@ -99,3 +99,11 @@ test "dusk doesn't bury the question about leaving" {
   tab.click("Cancel")
   expect tab.is_visible("Monday evening")
 }
+
+test "a player whose storage has filled up can still change village, and start over there" {
+  tab = open_saved(old_save)
+  tab.set_storage_full(true)
+  go_to(tab, 37)
+  for button in ["Wait for a caller", "Start over", "Back to Monday"] { tab.click(button) }
+  expect shows_new_week(tab, 37)
+}

@@ -57,3 +57,36 @@ test "no plea that can be made at any hour speaks of a time, or of the spring" {
   word = each("day", "morning", "noon", "evening", "night", "morrow", "clock", "week", "spring")
   expect not Villager.all.any(villager => villager.plea.lower_ascii().contains(word))
 }
+
+// Whether these actions are what the hint for the wish says to do.
+fn follows_hint(wish: Wish, actions: [Action], land: Village) -> Bool {
+  marked = wish.area.spots()
+  match (wish.need, actions) {
+    (:shade, [:plant(:oak, spot)]) => marked is [plot] and plot.neighbors().has(spot)
+    (:tall_oak, [:plant(:oak, spot)])
+      | (:blossom, [:plant(:apple, spot)])
+      | (:weeping_willow, [:plant(:willow, spot)])
+      | (:climbing_tree, [:plant(:oak, spot), :prune(_)])
+      | (:apples, [:plant(:apple, spot), :prune(_)])
+      | (:withies, [:plant(:willow, spot), :prune(_)])
+      | (:dead_tree, [:plant(:willow, spot), :plant(:oak, _)])
+      | (:warm_stone | :mossy_stone, [:move_stone(_, spot)]) => marked.has(spot)
+    (:mossy_stone, [:plant(_, spot)]) => is_near(spot, wish.area)
+    (:log_bridge, [:plant(:poplar, bank)]) => marked.all(plot => land.plot(plot).ground == :bed)
+      and marked.any(plot => bank.shifted(1, 0) == plot)
+    (:pond, [.., :dig(end)]) =>
+      marked.has(end) and actions.all(action => action is :dig(spot) and spot.row == end.row)
+    (:current, [:dig(above), :dig(below), :move_stone(_, dam)]) => marked is [race]
+      and land.plot(race).ground == :ditch
+      and land.plot(dam).ground == :bed
+      and [race, dam].all(spot => above.row < spot.row < below.row)
+    else => false
+  }
+}
+
+test "every wish is won by doing what its hint says" {
+  number: VillageNumber = each(2..=100)
+  for answer in devise(number) {
+    expect follows_hint(answer.wish, answer.actions, untouched_village(number))
+  }
+}

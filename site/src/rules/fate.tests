@@ -7,8 +7,8 @@ import ./tree { Tree }
 import ./village { Cover, Village }
 
 // A slow, plain model: someone who looks at the village every year, and never reads an event.
-fn each_year(actions: [Action]) -> List<Village> {
-  var village = past_after(1, actions), years: List<Village> = [village]
+fn each_year(number: VillageNumber, actions: [Action]) -> List<Village> {
+  var village = past_after(number, actions), years: List<Village> = [village]
   for _ in 0..century {
     _ = grow_one_year(edit village)
     years.push(village)
@@ -62,12 +62,12 @@ fn was_witnessed(fate: Fate, spot: Spot, before: [Village], after: [Village]) ->
 }
 
 // Tries each deed after the earlier ones, and returns the fates of the trees that were lost.
-fn check_fates(earlier: [Action], deeds: [Action]) -> List<Fate> {
-  before = each_year(earlier)
+fn check_fates(number: VillageNumber, earlier: [Action], deeds: [Action]) -> List<Fate> {
+  before = each_year(number, earlier)
   var fates = List<Fate>()
   for deed in deeds {
     actions = earlier + [deed]
-    (change, after) = (Change(1, actions, earlier.size), each_year(actions))
+    (change, after) = (Change(number, actions, earlier.size), each_year(number, actions))
     for spot in all_spots {
       if is_worse(before[century].plot(spot).cover, after[century].plot(spot).cover) {
         fate = change.fate(spot)
@@ -80,11 +80,24 @@ fn check_fates(earlier: [Action], deeds: [Action]) -> List<Fate> {
   fates
 }
 
-test "in a random garden, a lost tree's fate is what a witness saw" (seed: u32) {
+test "in a random garden, a lost tree's fate is what a witness saw" (
+  seed: u32,
+  other: VillageNumber,
+) {
+  number: VillageNumber = each(1, other)
   var dice = random.new(seed)
-  earlier = random_deeds(edit dice, dice.below(60))
-  village = past_after(1, earlier)
-  _ = check_fates(earlier, List.filled_by(20, _ => any_deed(edit dice, village)))
+  earlier = random_deeds(edit dice, number, dice.below(60))
+  village = past_after(number, earlier)
+  _ = check_fates(number, earlier, List.filled_by(20, _ => any_deed(edit dice, village)))
+}
+
+test "in every village, gardening round an old tree gives the fates that a witness saw" {
+  number: VillageNumber = each(1..=100)
+  village = past_after(number, [])
+  trees = all_spots.filter(spot => village.tree(spot) is not none)
+  around = trees.flat_map(spot => [spot] + spot.neighbors())
+  deeds = around.flat_map(spot => deeds_on(spot, village))
+  _ = check_fates(number, [], deeds.filter(deed => deed is not :move_stone(_, _)))
 }
 
 // Chance seldom makes these.
@@ -110,7 +123,7 @@ test "where trees compete for a plot, every possible deed's fates are what a wit
   var fates = List<Fate>()
   for garden in contested_gardens {
     village = past_after(1, garden)
-    fates += check_fates(garden, all_spots.flat_map(spot => deeds_on(spot, village)))
+    fates += check_fates(1, garden, all_spots.flat_map(spot => deeds_on(spot, village)))
   }
 
   expect [Fate.felled, :pruned, :never_sprouted].all(fate => fates.has(fate))

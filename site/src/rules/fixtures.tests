@@ -1,6 +1,6 @@
 import random
 import ./action { Action }
-import ./founding { untouched_village }
+import ./founding { VillageNumber, untouched_village }
 import ./spot { Spot, all_spots }
 import ./tree { Species }
 import ./village { Village }
@@ -26,8 +26,8 @@ pub fn any_deed(edit dice: random.Rng, village: Village) -> Action {
   }
 }
 
-pub fn random_deeds(edit dice: random.Rng, count: Int) -> List<Action> {
-  var village = untouched_village(1), actions = List<Action>()
+pub fn random_deeds(edit dice: random.Rng, number: VillageNumber, count: Int) -> List<Action> {
+  var village = untouched_village(number), actions = List<Action>()
   for _ in 0..count {
     action = any_deed(edit dice, village)
     action.perform(edit village)

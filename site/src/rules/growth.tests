@@ -1,6 +1,6 @@
 import random
 import ./fixtures { random_deeds }
-import ./founding { untouched_village }
+import ./founding { VillageNumber, untouched_village }
 import ./replay { past_after }
 import ./spot { at }
 
@@ -102,9 +102,13 @@ test "a dying oak still drops its acorn" {
     == [(15, at("D5"), :sprouted(at("D3"))), (20, at("D3"), :died(:wet_roots))]
 }
 
-test "no tree comes or goes without an event, and the years move no stone or water" (seed: u32) {
+test "no tree comes or goes without an event, and the years move no stone or water" (
+  seed: u32,
+  other: VillageNumber,
+) {
+  number: VillageNumber = each(1, other)
   var dice = random.new(seed)
-  var village = past_after(1, random_deeds(edit dice, dice.below(61)))
+  var village = past_after(number, random_deeds(edit dice, number, dice.below(61)))
   for year in 1..=century {
     last_year = copy village
     events = grow_one_year(edit village)

@@ -1,8 +1,10 @@
 // A save holds only deeds, and is replayed by today's rules. If one of these fails, the change
 // would make players' saves unreadable, or give them another village.
+import codec
 import json
+import sha256
 import ./fixtures { deeds_on }
-import ./founding { untouched_village }
+import ./founding { VillageNumber, untouched_village }
 import ./history { History }
 import ./ledger { requests }
 import ./puzzle { Puzzle }
@@ -63,4 +65,27 @@ test "each plot allows the deeds that it always did, and the stones lie where th
     " 0 10 10 10 10  5 10 10 10",
     " * 10 10 10 10  5 10  * 10",
   ]
+}
+
+// All that a save relies on in one village. The pleas are left out, so that they can be reworded.
+fn inventory(number: VillageNumber) -> List<Text> {
+  plots = untouched_village(number).plots.map(plot => match (plot.ground, plot.cover) {
+    (:built(landmark), _) => "{landmark.name}"
+    (:bed, _) => "bed"
+    (:ditch, _) => "ditch"
+    (_, :tree(tree)) => "{tree.species.name} {tree.age} {tree.is_pruned}"
+    (_, :stone) => "stone"
+    else => "grass"
+  })
+
+  plots + Puzzle(number).wishes.map(wish => {
+    "{wish.asker} {wish.need.name} {wish.area.name()} {wish.asked} {wish.due}"
+  })
+}
+
+test "each number gives the land and the wishes that it always has" {
+  set_time_limit(120s)
+  everything = List.filled_by(100, i => inventory(i + 1).join(",")).join("\n")
+  expect codec.hex(sha256.sha256(everything))
+    == "12b3f8a139c6833af62b455d615c4c1e99f7c738d9a79fe02afc267503e80ff6"
 }

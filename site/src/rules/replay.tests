@@ -33,11 +33,19 @@ test "flooding the mill race drowns an oak, so that its line is never born" {
   expect ["I5", "I7", "I9"].all(name => flooded.plot(at(name)).cover == :bare)
 }
 
-test "whatever is done, the present is a village that could exist" (actions: List<Action>) {
-  present = present_after(1, actions)
-  expect present == present_after(1, actions)
-  expect present.plots.count(plot => plot.cover == :stone) == 5
-  expect present.plots.count(plot => plot.ground is :built(_) and plot.cover == :bare) == 7
+test "whatever is done, the present is a village that could exist" (
+  actions: List<Action>,
+  other: VillageNumber,
+) {
+  number: VillageNumber = each(1, other)
+  land = untouched_village(number)
+  stones = land.plots.count(plot => plot.cover == :stone)
+  buildings = land.plots.count(plot => plot.ground is :built(_))
+  expect number != 1 or (stones, buildings) == (5, 7)
+  present = present_after(number, actions)
+  expect present == present_after(number, actions)
+  expect present.plots.count(plot => plot.cover == :stone) == stones
+  expect present.plots.count(plot => plot.ground is :built(_) and plot.cover == :bare) == buildings
   expect present.plots.all(plot => plot.water == :dry or plot.is_channel())
   expect present.plots.all(plot => plot.cover is not :tree(_) or plot.ground == :meadow)
 }

@@ -1,5 +1,5 @@
 import random
-import ./founding { untouched_village }
+import ./founding { VillageNumber, untouched_village }
 import ./spot { area }
 import ./village { Water }
 
@@ -56,8 +56,12 @@ fn ways_on(village: Village, way: List<Spot>) -> List<List<Spot>> {
   [way] + steps.filter(next => not way.has(next)).flat_map(next => ways_on(village, way + [next]))
 }
 
-test "water runs on the shortest ways out, and lies wherever else a drop can get to" (seed: u32) {
-  var dice = random.new(seed), village = untouched_village(1)
+test "water runs on the shortest ways out, and lies wherever else a drop can get to" (
+  seed: u32,
+  other: VillageNumber,
+) {
+  number: VillageNumber = each(1, other)
+  var dice = random.new(seed), village = untouched_village(number)
   for spot in area("D1", "H9").spots() {
     edit plot = village.plot(spot)
     if plot.is_open_meadow() and dice.below(2) == 0 { plot.ground = :ditch }
