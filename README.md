@@ -26,7 +26,8 @@ what happened. The Almanac has the laws of trees and water.
   keeps them running in both, even behind the Almanac.
 - The board is dimmed until a ripple arrives, and it and the score may lag by that one deed.
 - A deed gets one notice for all that it erased, which names it and each person, and one for all that
-  it granted or restored. The board and the ledger give each person's own reason.
+  it granted or restored. The board and the ledger give each person's own reason. In the evening
+  there are no notices, since the ledger has it all.
 - Pointing at a request, tapping it or focusing it picks out its plots in both centuries.
 - A wish is granted if the thing exists at any time from the asking to the deadline, so planting
   ahead counts, and so does a deed that's begun in the last minute. After that, the person gives up.
@@ -67,13 +68,13 @@ what happened. The Almanac has the laws of trees and water.
 
 ## The rules that it keeps
 
-These are proved, for calls that return. The claims are in site/src/rules, but for those in
-words/story.stet and app.stet.
+These are proved for every village, for calls that return. The claims are in site/src/rules, but for
+those in words/story.stet and app.stet.
 
 1. **The present is recomputed from the ordered list of deeds.** Every present that a wish is judged
    by is the untouched village, with each deed until then done once and in order, and then a hundred
-   years of growth. So the same list gives the same village. A deed does what it says to its own
-   plots, and changes nothing else in 1927 but the water.
+   years of growth. So the same number and the same list give the same present. A deed does what it
+   says to its own plots, and changes nothing else in 1927 but the water.
 2. **A request is met only while the thing exists.** It stands as granted exactly when it was
    answered in time and the thing is on one of its plots now. Someone who hasn't been answered waits
    from the asking until the deadline, and then gives up.
@@ -89,12 +90,16 @@ words/story.stet and app.stet.
    least one. Each gets its sentence, and nothing else does. They go unsaid only if the deed felled or
    pruned the thing's own tree, or carried off its own stone. What the sentences say, including what
    became of a lost tree, is only tested.
-6. **A week holds only deeds that could have been done.** Each was allowed after those before it, and
-   had its hour or the rest of its day. A deed is refused exactly when it's dark or its plots don't
-   suit it. Acting adds just that deed to the end, or changes nothing if it's refused. Waiting and
-   sleeping change no deed and skip no evening, and living a day again keeps just the deeds of the
-   days before. That, and starting over, happen only after a yes in a dialog, if pages behave as
-   Stet's model of them says.
+6. **A week holds only deeds that could have been done.** Each was allowed on its village's land after
+   those before it, and had its hour or the rest of its day. A deed is refused exactly when it was
+   aimed in another village, it's dark or its plots don't suit it. Acting adds just that deed to the
+   end, or changes nothing if it's refused. Waiting and sleeping change no deed and skip no evening,
+   and living a day again keeps just the deeds of the days before. None of those changes the village.
+   Living a day again, starting over and going to a village happen only after a yes in a dialog, if
+   pages behave as Stet's model of them says.
+7. **A village has fifteen wishes, from fifteen people.** No deed in the old gardener's way comes
+   before the wish that it's listed for, and a village gives out that list for no time but Friday
+   evening.
 
 The claims have their own definitions of "exists" (`Need.exists`), "in time" (`History.was_seen`) and
 "allowed" (`Action.is_allowed`), and the code is proved to agree with them. Keep those apart from it.
@@ -104,13 +109,18 @@ that the right one is asked is only tested.
 
 These are checked as the page runs:
 
-- A save is checked against rule 6 whenever it's read. So a change to the map, or to what's allowed,
-  can make old saves unreadable. rules/old_saves.tests keeps a real save and the map, to warn of that.
+- A save is checked against rule 6 whenever it's read. So a change to the land, or to what's allowed,
+  can make old saves unreadable, and a change to the laws can give a village other wishes. To warn of
+  that, rules/old_saves.tests keeps a real save, village 1's map and a hash of all hundred villages.
 - A history's deeds are in order of time, a deed that's asked about is in the list, and a village has
   81 plots.
 
 These are only tested:
 
+- That a village can be won. The old gardener's way is played in each of the hundred, and is read off
+  the page and played there in villages 1, 2, 37 and 100.
+- The rest of what "The villages" says about land and wishes, in each of the hundred. Outside village
+  1, pleas are searched for buildings and for words of time, and each answer is compared with its hint.
 - What a year of growth does, and that it never panics. In random gardens, each year's events are
   compared with what changed. It's proved that a tree's ailment is real, and that it has one whenever
   its soil or light is wrong.
@@ -118,10 +128,11 @@ These are only tested:
 - Whether a lost tree died, lived on, sprouted late or never did. That's compared with a witness who
   looks at the village every year.
 - The count of erasures in Friday's verdict. It, the board and the ledger are compared with another
-  witness, over 25 whole weeks of mischief.
-- The map, the wishes, the hours of each day, and the wording of every sentence.
+  witness, over 25 whole weeks of mischief in village 1, and at least one in each of the others.
+- The hours of each day, how news is gathered into notices, and the wording of every sentence.
 - That a tab moves the clock of no week but the one that it shows, that the board lags by one deed at
-  most, and that a deed falls only on the plot that's marked.
+  most, that a deed is aimed in the village that's shown, and that it falls only on the marked plot.
+- That starting over stays in the same village, and that the ledger asks for the way at the real time.
 - All else that the page draws and does, including a perfect week played from start to finish.
 
 ## The code
@@ -129,10 +140,16 @@ These are only tested:
 Under site/src, rules/ has the game, with no vars or views, and words/ turns it into sentences.
 state/ has the vars, scene/ draws a village, and panels/ has the parts of the page.
 
+Village 1 is written by hand. rules/survey.stet lays out the others' land from their numbers, as the
+site is built. rules/devise.stet makes up their wishes on arrival, by finding deeds that harm no
+earlier favor and then having someone wish for the result. Timed by hand in Chromium, arriving takes
+about 0.1 s, and 0.4 s in village 70, which is the slowest.
+
 It uses Stet's look, icons, dialog, toasts, tooltips and shortcuts. These parts were left out:
 
 - **extra/undo,** since an accident that could be taken back would never reach the ledger.
-- **extra/data_table,** since the journal and the ledger are sentences in a fixed order, not columns.
+- **extra/data_table,** since the journal, the ledger and the old gardener's way are sentences in a
+  fixed order, with nothing to sort or filter.
 - **extra/panes and widgets/tabs,** since the two centuries have to be seen together, at one size.
 - **extra/zoomable,** since its double click and arrow keys are how a plot is chosen here.
 - **widgets/list_keys,** since it moves along one axis, and the plots have two.
