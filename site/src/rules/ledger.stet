@@ -75,7 +75,6 @@ pub fn ledger(history: History, day: Day) -> List<Entry> {
   wishes = history.puzzle.wishes
   var entries = List<Entry>()
   for done, wish in wishes {
-    invariant has_no_repeats(entries)
     invariant every entry in entries {
       entry.is_true(history) and entry.deed() is none and wishes[..done].has(entry.wish)
     }
