@@ -1,7 +1,5 @@
 import test_tabs { BrowserTab, css, open_tab, wait }
-import ../player {
-  ask_for_village, garden, go_to, open_paused, read, rest_until_evening, stored_week, well_played,
-}
+import ../player { ask_for_village, go_to, open_paused, read, rest_until_evening }
 import ../rules/founding { VillageNumber, untouched_village }
 import ../rules/spot { all_spots }
 import ../words/deeds { describe_plot }
