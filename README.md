@@ -32,11 +32,32 @@ what happened. The Almanac has the laws of trees and water.
 - A wish is granted if the thing exists at any time from the asking to the deadline, so planting
   ahead counts, and so does a deed that's begun in the last minute. After that, the person gives up.
 - An erased favor has no deadline, and can be restored on any day.
-- There's no undo. Mend a mistake with another deed, or live the day again from its evening.
+- A slip can be struck from the journal until dusk. After that, mend it with another deed, or live
+  the day again from its evening.
 - The years stay 1927 and 2027 all week, so only a deed can change the present.
 - A log blocks only its root's plot, so an oak can sprout through the rest of it.
 - A jay's oak counts the year of its sprouting. So it rots after 19 years in wet ground, where a
   planted one takes the Almanac's 20.
+
+## Striking a deed
+
+**A question for the owner:** what should happen when a later deed couldn't have been done without
+the one that's to be struck, as when its tree was then pruned? The ticket doesn't say. For now the
+strike is refused at once, with a message that names the later deed, which can be struck first. The
+other way would be one question that names them all.
+
+- Until dusk, each of today's deeds has "Strike out" on its line in the journal, in every village.
+  It asks first, naming the deed and its time, and the clocks run on behind the question.
+- On a yes, the week is just what it would be had the gardener rested through that hour. So the hour
+  isn't given back, the other deeds keep their order and times, and no earlier day changes. Striking
+  takes no time, and there's no limit on it.
+- Both centuries show the result at once. In the tab that struck, the later view goes to 2027, a
+  stone in hand is put back, and one notice says what was struck.
+- No tab announces what a strike granted, restored or erased, or who gave up because of it. If it
+  cuts a ripple short, that deed's news is left to the board too.
+- A yes is judged by the week as it is by then. Nothing changes, and a message says why, if dusk has
+  fallen, a later deed needs this one, or another tab has left the village, begun another day or
+  removed the deed.
 
 ## The villages
 
@@ -147,7 +168,8 @@ about 0.1 s, and 0.4 s in village 70, which is the slowest.
 
 It uses Stet's look, icons, dialog, toasts, tooltips and shortcuts. These parts were left out:
 
-- **extra/undo,** since an accident that could be taken back would never reach the ledger.
+- **extra/undo,** since it goes back to an earlier version of the whole week. A strike takes out any
+  one of today's deeds, keeps the later ones, and leaves the clock alone.
 - **extra/data_table,** since the journal, the ledger and the old gardener's way are sentences in a
   fixed order, with nothing to sort or filter.
 - **extra/panes and widgets/tabs,** since the two centuries have to be seen together, at one size.
