@@ -30,6 +30,22 @@ pub fn are_all_allowed(number: VillageNumber, actions: [Action]) -> Bool {
   true
 }
 
+// The position of the first action that couldn't be done after those before it.
+pub fn first_refused(number: VillageNumber, actions: [Action]) -> Int? {
+  claim (result is none) == are_all_allowed(number, actions)
+  claim if result is some(first) {
+    0 <= first < actions.size
+      and are_all_allowed(number, actions[..first])
+      and not can_follow(number, actions[..first], actions[first])
+  }
+
+  for done, action in actions {
+    if action.refusal(past_after(number, actions[..done])) is not none { return done }
+  }
+
+  none
+}
+
 pub spec fn can_follow(number: VillageNumber, earlier: [Action], action: Action) -> Bool {
   gardened(number, earlier) is some(village) and action.is_allowed(village)
 }

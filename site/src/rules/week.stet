@@ -3,7 +3,7 @@ import json { Json }
 import ./action { Action, Refusal }
 import ./clock { Day, Time, day_of, hour }
 import ./founding { VillageNumber }
-import ./replay { are_all_allowed, can_follow, past_after }
+import ./replay { are_all_allowed, can_follow, first_refused, past_after }
 
 pub data Deed { action: Action, at: Time }
 pub Deed is Json
@@ -91,4 +91,53 @@ pub fn Week.relive_day(edit self) {
   morning = @day().dawn()
   @deeds.truncate(@deeds.find_where(deed => deed.at >= morning) else @deeds.size)
   @now = morning
+}
+
+// Why a deed can't be struck from the journal.
+pub type Hindrance = other_village | not_in_journal | earlier_day | too_dark | needed_by(Deed)
+
+// Whether a deed at this time was done today, and today isn't over.
+pub fn Week.is_still_open(self, time: Time) -> Bool {
+  claim result == (time / (24 * 60) == @now / (24 * 60) and @now % (24 * 60) < 20 * 60)
+
+  day_of(time) == @day() and not @is_evening()
+}
+
+spec fn Week.can_strike(self, chosen_in: VillageNumber, deed: Deed) -> Bool {
+  chosen_in == @village
+    and @deeds.has(deed)
+    and @is_still_open(deed.at)
+    and are_all_allowed(@village, actions_of(@deeds.filter(other => other != deed)))
+}
+
+// Returns why a deed can't be struck, or none if it can.
+pub fn Week.hindrance(self, chosen_in: VillageNumber, deed: Deed) -> Hindrance? {
+  claim (result is none) == @can_strike(chosen_in, deed)
+
+  if chosen_in != @village { return :other_village }
+  if not @deeds.has(deed) { return :not_in_journal }
+  if not @is_still_open(deed.at) {
+    return if @is_evening() { :too_dark } else { :earlier_day }
+  }
+
+  others = @deeds.filter(other => other != deed)
+  :needed_by(others[try first_refused(@village, actions_of(others))])
+}
+
+// Takes a deed out, as if the gardener had rested through its hour. If it can't, returns why.
+pub fn Week.strike(edit self, chosen_in: VillageNumber, deed: Deed) -> Hindrance? {
+  claim (result is none) == (old self).can_strike(chosen_in, deed)
+  claim if result is none { @deeds == (old @deeds).filter(other => other != deed) }
+  claim if result is not none { identical(self, old self) }
+  claim @now == old @now
+
+  // A player loses no deed but the one, and nothing from a day whose ledger has been read.
+  claim @deeds.size >= old @deeds.size - 1
+  claim every i, done in old @deeds {
+    if done.at < @day().dawn() or @is_evening() { @deeds.get(i) == done }
+  }
+
+  if @hindrance(chosen_in, deed) is some(hindrance) { return hindrance }
+  @deeds.retain(other => other != deed)
+  none
 }

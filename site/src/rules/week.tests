@@ -75,7 +75,7 @@ test "a saved week gives each deed its hour, or what was left of the day" {
   expect not loads([(1200, acorn)], 1920)
 }
 
-type Step = act(Action) | wait(minutes: u8) | rest | sleep | relive_day
+type Step = act(Action) | wait(minutes: u8) | rest | sleep | relive_day | strike(back: u8)
 
 test "any week that's played can be saved and read again" (
   village: VillageNumber,
@@ -89,6 +89,9 @@ test "any week that's played can be saved and read again" (
       :rest => week.wait_until(week.day().dusk())
       :sleep => week.sleep()
       :relive_day => week.relive_day()
+      :strike(back) => if week.deeds.reversed().get(back % 4) is some(deed) {
+        _ = week.strike(village, copy deed)
+      }
     }
 
     expect json.try_decode<Week>(json.encode(week)) == week
