@@ -1,5 +1,8 @@
-import test_tabs { css, wait }
-import ../player { garden, garden_and_watch, open_paused, read, rest_until_evening, well_played }
+import json
+import test_tabs { BrowserTab, css, wait }
+import ../player {
+  garden, garden_and_watch, open_paused, read, rest_until_evening, stored_week, well_played,
+}
 
 with test_tabs
 
@@ -37,4 +40,58 @@ test "damming the brook at the end of a perfect week gets one notice, which name
   losers = read(tab, ".notice.is-erased h3")
   expect losers.size >= 8 and tab.count(css(".toast")) == 1
   expect losers.all(heading => tab.has_text(css(".toast"), "{heading.cut(':').0}’s"))
+}
+
+// What another tab would save if it struck the newest deed at this minute.
+fn save_after_strike(tab: BrowserTab, now: Int) -> Text {
+  var week = stored_week(tab) else panic("nothing is saved")
+  week.wait_until(now)
+  newest = copy week.deeds[week.deeds.size - 1]
+  expect week.strike(week.village, newest) is none
+  json.encode(week)
+}
+
+test "a tab that follows a strike announces nothing of it, and goes on to announce the next deed" {
+  (tool, plot) = each(("Fell", "A4"), ("Apple", "C1"))
+  tab = open_paused()
+  garden(tab, "Acorn", ["A4"])
+  garden_and_watch(tab, tool, [plot])
+  wait(10s)
+  tab.store(:local, "week", save_after_strike(tab, 600))
+  expect read(tab, ".favors li") == ["Edith ♥"] and tab.count(css(".toast")) == 0
+  garden_and_watch(tab, "Fell", ["A4"])
+  expect tab.is_visible("Edith’s favor was erased when you felled the tree at A4.")
+}
+
+test "a tab that hears late of a strike doesn't say that its victim gave up" {
+  tab = open_paused()
+  tab.store(:local, "week", `{"deeds":[],"now":1920}`)
+  garden(tab, "Apple", ["C5"])
+  garden_and_watch(tab, "Prune", ["C5"])
+  wait(10s)
+  tab.store(:local, "week", save_after_strike(tab, 2460))
+  expect read(tab, ".favors li").has("Amara gave up") and tab.count(css(".toast")) == 0
+}
+
+test "a tab that missed a strike announces its own next deed, and only that" {
+  tab = open_paused()
+  garden(tab, "Acorn", ["A4", "B9"])
+  garden_and_watch(tab, "Fell", ["A4"])
+  wait(10s)
+  tab.store(:local, "week", save_after_strike(tab, 660), is_heard: false)
+  garden(tab, "Prune", ["B9"])
+  wait(4s)
+  expect read(tab, ".favors li") == ["Edith ♥", "Pip ♥"] and tab.count(css(".toast")) == 1
+  expect tab.is_visible("Pip has a tree to climb, and always did.")
+}
+
+test "living a day again isn't taken for a strike, so what it restores is announced" {
+  tab = open_paused()
+  garden(tab, "Acorn", ["A4"])
+  rest_until_evening(tab)
+  tab.click("Begin Tuesday")
+  garden(tab, "Fell", ["A4"])
+  rest_until_evening(tab)
+  for button in ["Live Tuesday again", "Go back"] { tab.click(button) }
+  expect tab.is_visible("Edith has shade again.")
 }

@@ -141,3 +141,9 @@ pub fn Week.strike(edit self, chosen_in: VillageNumber, deed: Deed) -> Hindrance
   @deeds.retain(other => other != deed)
   none
 }
+
+// A save doesn't record strikes. But every other way to lose a deed also turns the clock back, or
+// leaves the village.
+pub fn Week.has_struck_since(self, earlier: Week) -> Bool {
+  @village == earlier.village and @now >= earlier.now and not @deeds.starts_with(earlier.deeds)
+}
