@@ -14,11 +14,17 @@ import ./rules/week { Week }
 import ./state/game
 import ./state/keys
 import ./state/morning
+import ./words/strikes { strike_question }
 
 // No handler forgets deeds without asking first.
 claim before Week.relive_day(_) { dialog.confirm returned true }
 claim before game.start_over() { dialog.confirm returned true }
 claim before game.go_to(_) { dialog.confirm returned true }
+
+// A deed is struck only after a yes to the question that names that very deed.
+claim before Week.strike(_, _, deed) {
+  any dialog.confirm(question) returned true { question == strike_question(deed) }
+}
 
 // Nor can one go round those by making a new week, or by writing the save itself.
 claim never uses Week.new except [game.start_over, game.go_to, game.week_if_none_is_saved]

@@ -12,7 +12,7 @@ ol { margin: 0; padding: 0; list-style: none }
 
 li {
   display: grid;
-  grid-template-columns: 4.4rem 1fr;
+  grid-template-columns: 4.4rem 1fr auto;
   align-items: baseline;
   margin: 0;
   padding: 0.35rem 0;
@@ -21,6 +21,7 @@ li {
 li + li { border-top: 1px solid #ece2ca }
 li p, small { margin: 0; color: var(--faint-ink); font-size: 0.82rem }
 b { font-weight: 600 }
+button { margin-left: 0.5rem }
 
 .effect {
   display: inline-block;

@@ -4,6 +4,7 @@ import ../rules/ledger { entries_for_deed }
 import ../rules/week { Deed, actions_of }
 import ../state/game
 import ../state/ripple
+import ../state/striking
 import ../words/deeds { describe_action }
 import ../words/story { consequences, describe_event }
 
@@ -18,8 +19,9 @@ pub view Journal() {
       </p>
     }
     <ol reversed={true}>
-      for number in reverse 1..=@count {
-        <Line deeds={game.deeds[..number]} has_landed={number < @count or not ripple.is_traveling}/>
+      // A line goes with its deed, so that a strike never leaves the focus on another's button.
+      for i, deed in reverse game.deeds key deed.at {
+        <Line deeds={game.deeds[..i + 1]} has_landed={i + 1 < @count or not ripple.is_traveling}/>
       }
     </ol>
   </section>
@@ -35,7 +37,7 @@ view Line(deeds: List<Deed>, has_landed: Bool) {
   <li>
     <small>"{day_of(deed.at).title.first_bytes(3)} {clock_text(deed.at)}"</small>
     <div>
-      <b>"You {describe_action(deed.action)}."</b>
+      <b id="deed-{deed.at}">"You {describe_action(deed.action)}."</b>
       if has_landed {
         for entry in entries_for_deed(game.history, @index) key entry.wish.asker {
           if entry.cause is :deed(_, effect) {
@@ -48,5 +50,10 @@ view Line(deeds: List<Deed>, has_landed: Bool) {
         }
       }
     </div>
+    if game.week.is_still_open(deed.at) {
+      <button class="small" aria-describedby="deed-{deed.at}" on.click={striking.strike(deed)}>
+        "Strike out"
+      </button>
+    }
   </li>
 }

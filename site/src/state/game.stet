@@ -7,7 +7,7 @@ import ../rules/history { History }
 import ../rules/ledger
 import ../rules/puzzle { Puzzle }
 import ../rules/replay { past_after, replay }
-import ../rules/week { Week, actions_of }
+import ../rules/week { Deed, Hindrance, Week, actions_of }
 
 fn week_if_none_is_saved() -> Week { Week(1) }
 
@@ -61,6 +61,10 @@ fn change_week<R: Owned>(change: pure fn(edit Week) -> R) -> R {
 pub fn act(action: Action) -> Refusal? {
   shown = copy @village_number
   change_week(it => it.act(shown, action))
+}
+
+pub fn strike(chosen_in: VillageNumber, deed: Deed) -> Hindrance? {
+  change_week(it => it.strike(chosen_in, deed))
 }
 
 // Another tab may have changed the week since it was `seen`, and a choice that suited one week

@@ -1,0 +1,175 @@
+import test_tabs { BrowserTab, css, wait }
+import ../player {
+  garden, garden_and_watch, open_paused, read, rest_until_evening, shows, stored_week,
+}
+
+with test_tabs
+
+// The journal's first line is its newest.
+fn button_on(line: Int) -> Text { "#journal li:nth-child({line}) button" }
+
+fn strike_line(tab: BrowserTab, line: Int) {
+  tab.click(css(button_on(line)))
+  tab.click("Strike it out")
+}
+
+fn has_one_notice(tab: BrowserTab, words: Str) -> Bool {
+  tab.count(css(".toast")) == 1 and tab.is_visible(words)
+}
+
+fn let_notices_fade() { wait(10s) }
+
+const acorn_question = "You planted an acorn at A4 on Monday at 08:00. Strike that out?"
+const acorn_notice = "Struck out: you never planted an acorn at A4 on Monday at 08:00."
+
+test "a deed is struck after a yes, and its hour stays spent" {
+  tab = open_paused()
+  garden(tab, "Acorn", ["A4"])
+  let_notices_fade()
+  tab.hover("Strike out")
+  (save, screen) = (tab.stored(:local, "week"), tab.screen())
+  tab.click("Strike out")
+  expect tab.is_visible(acorn_question)
+  tab.click("Cancel")
+  expect tab.stored(:local, "week") == save and tab.screen() == screen
+  expect read(tab, ".favors li") == ["Edith ♥"] and shows(tab, "present", "A4", "species-oak")
+
+  strike_line(tab, 1)
+  expect has_one_notice(tab, acorn_notice)
+  for _ in 0..2 {
+    expect read(tab, "#past .clock b") == ["09:00"] and read(tab, "#journal b") == []
+    expect not shows(tab, "past", "A4", "species-oak")
+    expect not shows(tab, "present", "A4", "species-oak")
+    expect read(tab, ".is-waiting h3") == ["Edith: shade at B3", "Pip: a tree to climb at B7–C9"]
+    expect read(tab, "#score") == ["♥ 0 of 15 wishes"]
+    tab.reload()
+  }
+}
+
+test "the deeds that remain keep their order and their times" {
+  tab = open_paused()
+  garden(tab, "Acorn", ["A4", "B9"])
+  garden_and_watch(tab, "Prune", ["B9"])
+  strike_line(tab, 3)
+  expect read(tab, "#past .clock b") == ["11:00"]
+  expect read(tab, "#journal small") == ["Mon 10:00", "Mon 09:00"]
+  expect read(tab, "#journal b") == ["You pruned the tree at B9.", "You planted an acorn at B9."]
+  expect read(tab, "#journal .effect") == ["Pip’s wish granted"]
+  expect read(tab, ".is-waiting h3, .favors li") == ["Edith: shade at B3", "Pip ♥"]
+  strike_line(tab, 1)
+  expect tab.attribute(css("#plot-B9"), "aria-label") == "B9, oak"
+  expect read(tab, ".is-waiting h3") == ["Edith: shade at B3", "Pip: a tree to climb at B7–C9"]
+}
+
+// The stone that's moved to E2 erases Tom's and Noor's favors.
+fn open_with_brook_dammed() -> BrowserTab {
+  tab = open_paused()
+  for _ in 0..2 { tab.click("Wait for a caller") }
+  garden(tab, "Poplar", ["E7"])
+  rest_until_evening(tab)
+  for button in ["Begin Tuesday", "Wait for a caller"] { tab.click(button) }
+  garden(tab, "Dig", ["E8", "D8"])
+  garden_and_watch(tab, "Stone", ["H9", "E2", "D7", "C1"])
+  let_notices_fade()
+  expect tab.count(css(".notice.is-erased")) == 2
+  tab
+}
+
+test "striking a slip leaves no trace of it on the board or in the ledger" {
+  set_time_limit(120s)
+  tab = open_with_brook_dammed()
+  expect [1, 2, 3, 4, 5].map(line => tab.count(css(button_on(line)))) == [1, 1, 1, 1, 0]
+  strike_line(tab, 2)
+  expect has_one_notice(
+    tab,
+    "Struck out: you never moved a stone from H9 to E2 on Tuesday at 12:00.",
+  )
+  expect shows(tab, "past", "H9", "stone") and not shows(tab, "past", "E2", "stone")
+  expect read(tab, ".favors .is-granted") == ["Tom ♥", "Noor ♥", "Mr. Finch ♥"]
+  rest_until_evening(tab)
+  expect read(tab, "#granted b").map(wish => Text(wish.cut(':').0)) == ["Noor", "Mr. Finch"]
+  expect read(tab, "#granted p") == [
+    "Granted at 11:00, when you dug a ditch at D8.",
+    "Granted at 13:00, when you moved a stone from D7 to C1.",
+  ]
+  expect read(tab, "#erased p") == ["None today."] and tab.count(css("#journal button")) == 0
+}
+
+test "striking a mend puts the blame back on the slip" {
+  set_time_limit(120s)
+  tab = open_with_brook_dammed()
+  garden_and_watch(tab, "Stone", ["E2", "H9"])
+  expect tab.is_visible("Tom’s and Noor’s favors are restored.")
+  let_notices_fade()
+  strike_line(tab, 1)
+  expect has_one_notice(
+    tab,
+    "Struck out: you never moved a stone from E2 to H9 on Tuesday at 14:00.",
+  )
+  blame = "Erased on Tuesday at 12:00, when you moved a stone from H9 to E2."
+  expect read(tab, "#board .blame")
+    == ["F7", "D8"].map(plot => "{blame} The water no longer reaches {plot}.")
+}
+
+test "someone whose answer is struck after their deadline has given up" {
+  tab = open_paused()
+  tab.store(:local, "week", `{"deeds":[],"now":1920}`)
+  garden(tab, "Apple", ["C5"])
+  garden_and_watch(tab, "Prune", ["C5"])
+  tab.store(
+    :local,
+    "week",
+    (tab.stored(:local, "week") else "").replace(`"now":2040`, `"now":2460`),
+  )
+  let_notices_fade()
+  expect read(tab, "#past .clock b") == ["17:00"] and read(tab, ".favors li").has("Amara ♥")
+  strike_line(tab, 1)
+  expect has_one_notice(tab, "Struck out: you never pruned the tree at C5 on Tuesday at 09:00.")
+  expect read(tab, ".favors li").has("Amara gave up")
+  rest_until_evening(tab)
+  expect read(tab, "#missed b")[0].starts_with("Amara:")
+  expect read(tab, "#missed p")[0] == "They waited until 16:00."
+}
+
+test "a deed that a later one needs stays, and the message names the later one" {
+  tab = open_paused()
+  garden(tab, "Acorn", ["B9", "A4"])
+  garden(tab, "Prune", ["B9"])
+  let_notices_fade()
+  week = stored_week(tab)
+  tab.click(css(button_on(3)))
+  expect stored_week(tab) == week and tab.count(css("dialog")) == 0
+  expect has_one_notice(
+    tab,
+    "Nothing was struck. Without that deed, you couldn’t have pruned the tree at B9 at 10:00, so strike that out first.",
+  )
+  for line in [1, 2] { strike_line(tab, line) }
+  expect read(tab, "#journal b") == ["You planted an acorn at A4."]
+}
+
+test "a strike brings the later view to 2027 and puts a stone back, but a no does neither" {
+  tab = open_paused()
+  garden_and_watch(tab, "Acorn", ["A4"])
+  garden(tab, "Stone", ["H9"])
+  tab.type("Year to look at", "1960")
+  tab.click("Strike out")
+  tab.press("escape")
+  expect read(tab, "#present h2") == ["1960"] and tab.count(css(".lifted")) == 1
+  strike_line(tab, 1)
+  expect read(tab, "#present h2") == ["2027"] and tab.count(css(".lifted, .stale")) == 0
+}
+
+test "a strike ends a ripple, and its notice is the only one" {
+  tab = open_paused()
+  garden(tab, "Apple", ["C1"])
+  garden(tab, "Acorn", ["A4"])
+  expect tab.count(css(".stale")) == 1
+  line = each(1, 2)
+  strike_line(tab, line)
+  for _ in 0..2 {
+    expect read(tab, "#present h2") == ["2027"] and tab.count(css(".stale")) == 0
+    expect tab.count(css(".toast")) == 1 and tab.has_text(css(".toast"), "Struck out")
+    expect read(tab, ".favors li").has("Edith ♥") == (line == 2)
+    wait(4s)
+  }
+}
