@@ -1,6 +1,6 @@
 import json
 import test_tabs { css, open_tab, wait }
-import ./player { garden, open_paused, read }
+import ./player { garden, open_paused, read, stored_week }
 import ./rules/action { Action }
 import ./rules/founding { VillageNumber }
 import ./rules/spot { all_spots, at }
@@ -73,6 +73,17 @@ test "the longest possible week loads, and takes its last deed" {
   tab.store(:local, "week", json.encode(week))
   garden(tab, "Fell", [if week.village == 1 { "B9" } else { week.deeds[0].action.spot().name() }])
   expect read(tab, "#journal b").size == 60
+}
+
+test "the first of Friday's deeds can be struck from the longest week" {
+  set_time_limit(120s)
+  tab = open_paused()
+  week = busiest_week(70)
+  tab.store(:local, "week", json.encode(week))
+  expect tab.count(css("#journal button")) == 11
+  tab.click(css("#journal li:nth-child(11) button"))
+  tab.click("Strike it out")
+  expect stored_week(tab)?.deeds == week.deeds[..48] + week.deeds[49..]
 }
 
 const lost_week_notice = "Your saved week couldn’t be read, so this is a new one."

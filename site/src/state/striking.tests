@@ -1,7 +1,10 @@
-import test_tabs { BrowserTab, css, wait }
+import json
+import test_tabs { BrowserTab, css, open_blank_tab, wait }
 import ../player {
-  garden, garden_and_watch, open_paused, read, rest_until_evening, shows, stored_week,
+  garden, garden_and_watch, go_to, open_paused, read, rest_until_evening, shows, stored_week,
 }
+import ../rules/spot { at }
+import ../rules/week { Week }
 
 with test_tabs
 
@@ -172,4 +175,133 @@ test "a strike ends a ripple, and its notice is the only one" {
     expect read(tab, ".favors li").has("Edith ♥") == (line == 2)
     wait(4s)
   }
+}
+
+// An acorn was planted at A4 on Monday at 08:00.
+fn week_with_acorn(now: Int) -> Week {
+  var week = Week(1)
+  _ = week.act(1, :plant(:oak, at("A4")))
+  week.wait_until(now)
+  week
+}
+
+fn ask_with_clocks_running(now: Int) -> BrowserTab {
+  tab = open_paused()
+  tab.store(:local, "week", json.encode(week_with_acorn(now)))
+  let_notices_fade()
+  for button in ["Resume", "Strike out"] { tab.click(button) }
+  wait(5.5s)
+  tab
+}
+
+test "the clocks run on behind the question, and a yes still strikes" {
+  tab = ask_with_clocks_running(15 * 60)
+  tab.click("Strike it out")
+  expect read(tab, "#past .clock b") == ["15:05"] and read(tab, "#journal b") == []
+  expect has_one_notice(tab, acorn_notice)
+}
+
+test "a yes after dusk strikes nothing, and the ledger waits for it" {
+  tab = ask_with_clocks_running(19 * 60 + 58)
+  expect read(tab, "#past .clock b") == ["20:00"] and tab.count(css("dialog")) == 1
+  tab.click("Strike it out")
+  expect has_one_notice(tab, "Dusk has fallen, so nothing was struck.")
+  expect stored_week(tab) == week_with_acorn(20 * 60)
+  expect read(tab, "#granted p") == ["Granted at 08:00, when you planted an acorn at A4."]
+}
+
+test "a yes doesn't strike the same deed in another village" {
+  set_time_limit(120s)
+  (first, second) = (open_paused(), open_paused())
+  garden(first, "Acorn", ["A4"])
+  first.click("Strike out")
+  go_to(second, 2)
+  garden(second, "Acorn", ["A4"])
+  first.click("Strike it out")
+  expect first.is_visible("Another tab has left that village, so nothing was struck.")
+  for tab in [first, second] {
+    expect read(tab, "#village, #journal small, #journal b")
+      == ["Village 2", "Mon 08:00", "You planted an acorn at A4."]
+  }
+}
+
+test "a yes is judged by the newest week, whether or not the tab had heard of it" {
+  set_time_limit(120s)
+  var newest = week_with_acorn(9 * 60)
+  why = match each("pruned", "slept", "replanted") {
+    "pruned" => {
+      _ = newest.act(1, :prune(at("A4")))
+      "Nothing was struck. Without that deed, you couldn’t have pruned the tree at A4 at 09:00, so strike that out first."
+    }
+    "slept" => {
+      newest.wait_until(20 * 60)
+      newest.sleep()
+      "That deed’s day is over, so nothing was struck."
+    }
+    else => {
+      newest = Week(1)
+      _ = newest.act(1, :plant(:poplar, at("A4")))
+      "That deed is no longer in the journal, so nothing was struck."
+    }
+  }
+
+  tab = open_paused()
+  garden(tab, "Acorn", ["A4"])
+  tab.click("Strike out")
+  tab.store(:local, "week", json.encode(newest), is_heard: each(true, false))
+  tab.click("Strike it out")
+  expect stored_week(tab) == newest and tab.is_visible(why) and not tab.is_visible(acorn_notice)
+}
+
+test "two tabs that ask about one deed at once strike it once, and no other" {
+  set_time_limit(120s)
+  (first, second) = (open_paused(), open_paused())
+  go_to(first, each(1, 2))
+  garden(first, "Acorn", ["A4"])
+  garden(first, "Fell", ["A4"])
+  garden(first, "Apple", ["A4"])
+  first.click(css(button_on(1)))
+  second.click(css(button_on(1)))
+  first.click("Strike it out")
+  let_notices_fade()
+  second.click("Strike it out")
+  expect has_one_notice(second, "That deed is no longer in the journal, so nothing was struck.")
+  expect read(second, "#journal small") == ["Mon 09:00", "Mon 08:00"]
+}
+
+test "a deed's line can move while the question is open" {
+  set_time_limit(120s)
+  (first, second) = (open_paused(), open_paused())
+  garden(first, "Acorn", ["A4", "B9", "C1"])
+  first.click(css(button_on(2)))
+  strike_line(second, 3)
+  garden(second, "Acorn", ["C8"])
+  let_notices_fade()
+  first.click("Strike it out")
+  expect read(second, "#journal b") == ["C8", "C1"].map(plot => "You planted an acorn at {plot}.")
+  expect second.count(css(".toast")) == 0
+}
+
+test "a keyboard can strike, though not by Enter alone, and the focus stays in the journal" {
+  tab = open_paused()
+  garden(tab, "Acorn", ["A4", "B9"])
+  tab.focus(css("#journal"))
+  for key in ["tab", "tab", "enter"] { tab.press(key) }
+  expect tab.is_visible(acorn_question)
+  tab.press("enter")
+  expect read(tab, "#journal b").size == 2 and tab.is_focused(css(button_on(2)))
+  for key in ["enter", "tab", "enter"] { tab.press(key) }
+  expect read(tab, "#journal b") == ["You planted an acorn at B9."]
+  expect tab.is_focused(css("#journal"))
+}
+
+test "a finger can strike on a phone" {
+  tab = open_blank_tab()
+  tab.add_touch_screen()
+  tab.resize(390, 760)
+  tab.visit("/")
+  for _ in 0..2 { tab.tap(css("#plot-A4")) }
+  expect not tab.overflows_horizontally(css("html"))
+  for button in ["Strike out", "Strike it out"] { tab.tap(button) }
+  expect read(tab, "#journal b") == [] and tab.is_visible(acorn_notice)
 }
