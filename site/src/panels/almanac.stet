@@ -32,6 +32,12 @@ pub view Almanac(on.close) {
         "A minute passes each second, and a deed takes an hour. A wish has to be answered by its "
         "deadline, but an erased favor can be restored on any day. The clocks wait while this is open."
       </dd>
+      <dt>"Slips"</dt>
+      <dd>
+        "Until dusk, you can strike out any of today’s deeds in the journal, as if you had rested "
+        "through its hour. The hour isn’t given back. If a later deed couldn’t have been done without "
+        "it, strike that one first."
+      </dd>
     </dl>
     <details>
       <summary>"Keys"</summary>

@@ -13,6 +13,12 @@ test "the clocks wait while the almanac is open" {
   expect read(tab, "#past .clock b") == ["08:02"]
 }
 
+test "it tells of striking" {
+  tab = open_tab("/")
+  tab.click("Almanac")
+  expect tab.has_text(css(".laws"), "Until dusk, you can strike out any of today’s deeds")
+}
+
 test "the keys that it lists work" {
   tab = open_tab("/")
   tab.press("p")
