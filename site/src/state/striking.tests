@@ -214,6 +214,7 @@ test "a yes doesn't strike the same deed in another village" {
   set_time_limit(120s)
   (first, second) = (open_paused(), open_paused())
   garden(first, "Acorn", ["A4"])
+  let_notices_fade()
   first.click("Strike out")
   go_to(second, 2)
   garden(second, "Acorn", ["A4"])
