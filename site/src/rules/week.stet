@@ -103,11 +103,22 @@ pub fn Week.is_still_open(self, time: Time) -> Bool {
   day_of(time) == @day() and not @is_evening()
 }
 
+fn without(deeds: [Deed], deed: Deed) -> List<Deed> {
+  claim if deeds.find(deed) is some(place) {
+    result == deeds[..place] + deeds[place + 1..]
+  } else {
+    result == deeds
+  }
+
+  place = deeds.find(deed) else return deeds
+  deeds[..place] + deeds[place + 1..]
+}
+
 spec fn Week.can_strike(self, chosen_in: VillageNumber, deed: Deed) -> Bool {
   chosen_in == @village
     and @deeds.has(deed)
     and @is_still_open(deed.at)
-    and are_all_allowed(@village, actions_of(@deeds.filter(other => other != deed)))
+    and are_all_allowed(@village, actions_of(without(@deeds, deed)))
 }
 
 // Returns why a deed can't be struck, or none if it can.
@@ -120,14 +131,19 @@ pub fn Week.hindrance(self, chosen_in: VillageNumber, deed: Deed) -> Hindrance? 
     return if @is_evening() { :too_dark } else { :earlier_day }
   }
 
-  others = @deeds.filter(other => other != deed)
+  others = without(@deeds, deed)
   :needed_by(others[try first_refused(@village, actions_of(others))])
 }
 
 // Takes a deed out, as if the gardener had rested through its hour. If it can't, returns why.
 pub fn Week.strike(edit self, chosen_in: VillageNumber, deed: Deed) -> Hindrance? {
   claim (result is none) == (old self).can_strike(chosen_in, deed)
-  claim if result is none { @deeds == (old @deeds).filter(other => other != deed) }
+  claim if result is none {
+    any place, done in old @deeds {
+      done == deed and @deeds == (old @deeds)[..place] + (old @deeds)[place + 1..]
+    }
+  }
+
   claim if result is not none { identical(self, old self) }
   claim @now == old @now
 
@@ -138,7 +154,7 @@ pub fn Week.strike(edit self, chosen_in: VillageNumber, deed: Deed) -> Hindrance
   }
 
   if @hindrance(chosen_in, deed) is some(hindrance) { return hindrance }
-  @deeds.retain(other => other != deed)
+  @deeds = without(@deeds, deed)
   none
 }
 
