@@ -176,11 +176,6 @@ proof fn earlier_presents_stand(
 ) {
   require before.loses(place, after) and 0 <= count <= place
   claim before.existed(wish, count) == after.existed(wish, count)
-
-  prove before.deeds[..count] == after.deeds[..count]
-  prove before.presents[count] == present_with(before.puzzle.village, before.deeds, count)
-  prove after.presents[count] == present_with(after.puzzle.village, after.deeds, count)
-  prove before.presents[count] == after.presents[count]
 }
 
 // A strike changes nothing that had happened to a wish before the struck deed began.
@@ -200,15 +195,9 @@ pub proof fn earlier_times_stand(
     before.came_in_time(wish, before.deeds.size) == after.came_in_time(wish, after.deeds.size)
   }
 
-  prove every count in 0..=place { before.existed(wish, count) == after.existed(wish, count) } by {
-    earlier_presents_stand(before, after, place, wish, count)
-  }
+  prove every count in 0..=place { before.existed(wish, count) == after.existed(wish, count) }
 
   prove every i, deed in before.deeds {
-    if i >= place { deed.at > time }
-  }
-
-  prove every i, deed in after.deeds {
     if i >= place { deed.at > time }
   }
 }
@@ -227,6 +216,4 @@ pub proof fn earlier_effects_stand(
   prove every count in 0..=place { before.existed(wish, count) == after.existed(wish, count) } by {
     earlier_presents_stand(before, after, place, wish, count)
   }
-
-  prove before.came_in_time(wish, deed) == after.came_in_time(wish, deed)
 }

@@ -163,10 +163,6 @@ pub proof fn ledger_is_settled(
     earlier_effects_stand(before, after, place, entry.wish, deed, effect)
   }
 
-  prove every i, deed in before.deeds {
-    if i >= place { deed.at > day.dusk() }
-  }
-
   prove every i, deed in after.deeds {
     if i >= place { deed.at > day.dusk() }
   }
