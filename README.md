@@ -90,7 +90,7 @@ other way would be one question that names them all.
 ## The rules that it keeps
 
 These are proved for every village, for calls that return. The claims are in site/src/rules, but for
-those in words/story.stet and app.stet.
+those in words/story.stet, words/strikes.stet and app.stet.
 
 1. **The present is recomputed from the ordered list of deeds.** Every present that a wish is judged
    by is the untouched village, with each deed until then done once and in order, and then a hundred
@@ -121,6 +121,12 @@ those in words/story.stet and app.stet.
 7. **A village has fifteen wishes, from fifteen people.** No deed in the old gardener's way comes
    before the wish that it's listed for, and a village gives out that list for no time but Friday
    evening.
+8. **A strike takes out just the deed that was asked about.** It's made exactly when the deed is in the
+   week, was chosen in its village, is today's, dusk hasn't fallen, and every other deed is still
+   allowed without it. The others keep their order and times, the clock and the village stay, and a
+   refusal changes nothing. Earlier days keep their deeds, and their ledgers keep their entries. It
+   happens only after a yes to a question that has that deed's description and time in it, if pages
+   behave as Stet's model of them says.
 
 The claims have their own definitions of "exists" (`Need.exists`), "in time" (`History.was_seen`) and
 "allowed" (`Action.is_allowed`), and the code is proved to agree with them. Keep those apart from it.
@@ -150,6 +156,11 @@ These are only tested:
   looks at the village every year.
 - The count of erasures in Friday's verdict. It, the board and the ledger are compared with another
   witness, over 25 whole weeks of mischief in village 1, and at least one in each of the others.
+- That a strike leaves the very week that a rest would have. In each of the hundred, it's compared
+  with a week that's played again without the deed. Rules 1 to 4 then give the same present, board
+  and ledgers.
+- Which reason a refused strike gives, that the page passes the village where the deed was chosen,
+  and that no tab announces what a strike changed.
 - The hours of each day, how news is gathered into notices, and the wording of every sentence.
 - That a tab moves the clock of no week but the one that it shows, that the board lags by one deed at
   most, that a deed is aimed in the village that's shown, and that it falls only on the marked plot.
@@ -164,7 +175,8 @@ state/ has the vars, scene/ draws a village, and panels/ has the parts of the pa
 Village 1 is written by hand. rules/survey.stet lays out the others' land from their numbers, as the
 site is built. rules/devise.stet makes up their wishes on arrival, by finding deeds that harm no
 earlier favor and then having someone wish for the result. Timed by hand in Chromium, arriving takes
-about 0.1 s, and 0.4 s in village 70, which is the slowest.
+about 0.1 s, and 0.4 s in village 70, which is the slowest. A strike in the longest week takes 0.35 s,
+where a deed takes 0.3 s.
 
 It uses Stet's look, icons, dialog, toasts, tooltips and shortcuts. These parts were left out:
 
