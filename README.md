@@ -89,8 +89,10 @@ other way would be one question that names them all.
 
 ## The rules that it keeps
 
-These are proved for every village, for calls that return. The claims are in site/src/rules, but for
-those in words/story.stet, words/strikes.stet and app.stet.
+These are proved for every village, so long as the code doesn't panic or hang. The proofs cover the
+week and what's worked out from it. Drawing it, announcing it and saving it are only tested, and
+"Saves" says how a deed can be lost. The claims are in site/src/rules, except for a few in
+words/story.stet, words/strikes.stet and app.stet.
 
 1. **The present is recomputed from the ordered list of deeds.** Every present that a wish is judged
    by is the untouched village, with each deed until then done once and in order, and then a hundred
@@ -106,33 +108,35 @@ those in words/story.stet, words/strikes.stet and app.stet.
 4. **The board and the ledger tell all.** The list of requests has everyone who has asked, each
    standing as above. An evening's ledger has each of that day's grants, erasures, restorations and
    missed deadlines, once and in order of time, and nothing else.
-5. **An erased favor has real reasons.** They're exactly what the thing needed and has lost, on every
-   plot where it stood: its stone, its sun, its water, a dry bank or its trees. There's always at
-   least one. Each gets its sentence, and nothing else does. They go unsaid only if the deed felled or
-   pruned the thing's own tree, or carried off its own stone. What the sentences say, including what
-   became of a lost tree, is only tested.
+5. **An erased favor has real reasons.** They're exactly what the thing needed and lost with the deed
+   that's named, on every plot where it stood: its stone, its sun, its water, a dry bank or its trees.
+   There's always at least one. Each gets its sentence, and nothing else does. They go unsaid only if
+   the deed felled or pruned the thing's own tree, or carried off its own stone. They're proved true
+   only just after that deed: later deeds can make them false, and the board still shows them (see
+   REVIEWS.md). What the sentences say, including what became of a lost tree, is only tested.
 6. **A week holds only deeds that could have been done.** Each was allowed on its village's land after
    those before it, and had its hour or the rest of its day. A deed is refused exactly when it was
    aimed in another village, it's dark or its plots don't suit it. Acting adds just that deed to the
    end, or changes nothing if it's refused. Waiting and sleeping change no deed and skip no evening,
    and living a day again keeps just the deeds of the days before. None of those changes the village.
-   Living a day again, starting over and going to a village happen only after a yes in a dialog, if
-   pages behave as Stet's model of them says.
+   Living a day again, starting over and going to a village happen only after a yes in a dialog. That
+   the dialog asks the right question is only tested.
 7. **A village has fifteen wishes, from fifteen people.** No deed in the old gardener's way comes
-   before the wish that it's listed for, and a village gives out that list for no time but Friday
-   evening.
+   before the wish that it's listed for, and the way can't be had before Friday evening. That it wins
+   the village is only tested.
 8. **A strike takes out just the deed that was asked about.** It's made exactly when the deed is in the
    week, was chosen in its village, is today's, dusk hasn't fallen, and every other deed is still
    allowed without it. The others keep their order and times, the clock and the village stay, and a
    refusal changes nothing. Earlier days keep their deeds, and their ledgers keep their entries. It
-   happens only after a yes to a question that has that deed's description and time in it, if pages
-   behave as Stet's model of them says.
+   happens only after a yes to a question that has that deed's description and time in it. A deed is
+   known by its village, its time and what was done. So if another tab starts over and does the very
+   same deed, the yes strikes that one.
 
 The claims have their own definitions of "exists" (`Need.exists`), "in time" (`History.was_seen`) and
 "allowed" (`Action.is_allowed`), and the code is proved to agree with them. Keep those apart from it.
 They still share a few small helpers with the code, which are only tested: finding a spot's plot, a
-tree's height, and the day that a time falls in. And rule 6 would take a yes to any question, so
-that the right one is asked is only tested.
+tree's height, and the day that a time falls in. What rules 6 and 8 say about a yes assumes that a
+browser behaves as Stet's model of it does.
 
 These are checked as the page runs:
 
