@@ -62,3 +62,71 @@ README.md names or implies each of these, and I saw each happen.
   or blocked, the game goes on, and says that it couldn't save.
 - A week of 58 deeds, which loads in 0.6 s and takes 0.2 s to strike from. With the processor slowed
   six times, that's 2.7 s and 0.9 s.
+
+## 2027-01-08, of 2f3e147
+
+A second review, of what the first left: the other villages, the hints, window sizes and fingers. I
+read the code, and played the built page in Chromium. I found three bugs, none of which loses a saved
+week. The code hasn't changed since the first review, so its two are still open.
+
+### Bugs, worst first
+
+**1. Doing just what a log's hint says can leave no log, and nothing says why.**
+
+- **Input.** Begin a week in village 33. Gus wants a log at C4–C6, and the hint is "Plant a poplar on
+  the bank just upwind of a marked plot. It will fall in 2007." Plant a poplar at B5, by the middle one.
+- **The right answer.** Gus gets his log, or the page tells the player why that bank won't do.
+  README.md says that no hint names a wrong place, and that the Almanac has the laws of trees. The
+  Almanac says only that a poplar falls downwind and crushes trees.
+- **What it did.** The journal says "In 2007 the poplar at B5 blew down." In 2027, B5 is grass, there's
+  no log, and Gus is still waiting. A trunk that hits a building, here the mill, is sawn up, but
+  neither the page nor README.md gives that law. B4 and B6 do work.
+- **How often.** Fifteen villages have such a bank when the wish is asked, if the old gardener's way
+  has been followed until then. In 16, 27, 29, 32, 33, 35 and 61, it's on Monday.
+
+**2. In a window 1024 pixels wide, the village jumps under the mouse, and a deed lands on another plot.**
+
+- **Input.** In village 1, at 1024 by 768 with the clocks running, rest the mouse on C5 on Monday at
+  11:57. Click just after 12:00, without moving it.
+- **The right answer.** The acorn goes in at C5. The player didn't move, and a caller's coming is no
+  reason for the plots to.
+- **What it did.** As "Wait for a caller" became "Rest until evening", both pictures dropped 35 pixels,
+  which is a whole plot. The mark went to B4, and the journal says "You planted an acorn at B4." A deed
+  that passes noon does it too: I planted at B9 after 11:00, pressed 5 and clicked again to prune it,
+  and the click fell on the school.
+- **How often.** With this machine's fonts, at widths from 1012 to 1040, or 1024 to 1053 while paused.
+
+**3. On a phone held sideways, Friday's ledger can hardly be read, and can lose its buttons.**
+
+- **Input.** Reach Friday evening in a touch window of 844 by 340, and then in one of 740 by 280.
+- **The right answer.** The ledger can be read, and its buttons reached. SPEC.md has each evening list
+  the wishes granted and erased, and README.md has Friday's offer the way and the next village.
+- **What it did.** At both sizes, the entries scroll in a slit 35 pixels high, which opens on the
+  heading alone. So do the 709 pixels of the old gardener's way. At a height of 285 or less, "Live
+  Friday again", "Look around", "Play again" and "Next village" are cut off altogether, and no swipe
+  brings them into sight. A tap outside still closes the ledger. Monday's fits.
+
+### For the owner to decide
+
+- **A log's hint can also point to a bend, where the log doesn't count.** In village 40, on Monday at
+  08:00, plant a poplar at E5 as Gus's hint says. The log lies over marked F5, with its end in the
+  water, and he goes on waiting. The page gives that rule only once a favor is erased by it. Twelve
+  more villages have such a bank.
+- **On a phone, a notice covers "Pause" for five seconds while the clocks run.** At 390 by 750, a tap on
+  "Pause" did nothing. The notice's × also overlaps "Wait for a caller", which doesn't ask first.
+- **Living a day again announces an old erasure as news.** Plant and fell A4 on Monday, restore Edith's
+  favor on Tuesday, and live Tuesday again. A notice says that her favor was erased by the felling.
+
+### Tried, with nothing wrong
+
+- The old gardener's way, read off the page and played there in all hundred villages. Each ended at 15
+  of 15 with nothing erased, and the browser's askers and plots were the same as the tests' native code's.
+- 440 random deeds beside standing favors, in 40 villages, which made 295 erasures. Each deed's notices
+  named just the people whose standing changed, and the journal marked just those erasures. Living the
+  day again brought back the morning's board and journal.
+- Deeds begun a minute before a deadline, on it, and at 19:59. The clock's rate late in a won week.
+- Double clicks on "Begin Tuesday", "Go back", "Back to Monday", "Strike it out" and "Rest until
+  evening", and Enter held on "Wait for a caller" and "Live Monday again". At seven window sizes, no yes
+  opened under "Go", "Start over", "Play again", "Next village" or "Live … again".
+- Two damaged saves in a row, which were both kept, and a whole save put back. The Back button, after
+  the save had changed. Odd village numbers, planting by keyboard alone, dark mode and forced colors.
