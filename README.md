@@ -41,13 +41,10 @@ what happened. The Almanac has the laws of trees and water.
 
 ## Striking a deed
 
-**A question for the owner:** what should happen when a later deed couldn't have been done without
-the one that's to be struck, as when its tree was then pruned? The ticket doesn't say. For now the
-strike is refused at once, with a message that names the later deed, which can be struck first. The
-other way would be one question that names them all.
-
 - Until dusk, each of today's deeds has "Strike out" on its line in the journal, in every village.
   It asks first, naming the deed and its time, and the clocks run on behind the question.
+- If a later deed couldn't have been done without it, as when its tree was then pruned, the strike is
+  refused at once. A message names the later deed, which can be struck first.
 - On a yes, the week is just what it would be had the gardener rested through that hour. So the hour
   isn't given back, the other deeds keep their order and times, and no earlier day changes. Striking
   takes no time, and there's no limit on it.
