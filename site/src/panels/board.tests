@@ -1,5 +1,5 @@
-import test_tabs { css }
-import ../player { garden_and_watch, open_paused, read, rest_until_evening, shows }
+import test_tabs { css, wait }
+import ../player { garden, garden_and_watch, open_paused, read, rest_until_evening, shows }
 
 with test_tabs
 
@@ -60,4 +60,48 @@ test "the next day, an erased favor still names its own deed, below those who ar
   expect read(tab, "#board .blame")
     == ["Erased on Monday at 09:00, when you felled the tree at A4."]
   expect tab.count(css("#present .villager")) == 2
+}
+
+test "the reasons follow the village, behind any ripple, and the ledger keeps the first ones" {
+  set_time_limit(120s)
+  tab = open_paused()
+  tab.store(:local, "week", `{"deeds":[],"now":2220}`)
+  garden(tab, "Stone", ["D7", "C1"])
+  garden(tab, "Willow", ["D2"])
+  garden_and_watch(tab, "Acorn", ["B2"])
+  blame = "Erased on Tuesday at 14:00, when you planted a willow at D2."
+  both = "{blame} The tree at B2 now shades C1. The tree at D2 now shades C1."
+  expect read(tab, "#board .blame") == [both]
+
+  garden(tab, "Fell", ["D2"])
+  expect read(tab, "#board.stale .blame") == [both]
+  wait(5s)
+  expect read(tab, "#board .blame") == ["{blame} The tree at B2 now shades C1."]
+  tab.reload()
+  tab.click("Pause")
+  expect read(tab, "#board .blame") == ["{blame} The tree at B2 now shades C1."]
+
+  // The board has yet to hear of this one, so it isn't left without a reason.
+  garden(tab, "Fell", ["B2"])
+  expect read(tab, "#board.stale .blame") == ["{blame} The tree at B2 now shades C1."]
+  rest_until_evening(tab)
+  expect read(tab, "#board .blame") == [] and read(tab, ".favors li").has("Mr. Finch ♥")
+  expect read(tab, "#erased .blame") == ["{blame} The tree at D2 now shades C1."]
+  expect read(tab, "#granted p").last() == "Restored at 17:00, when you felled the tree at B2."
+}
+
+test "a reason goes when it's mended, and comes back if the mend is struck" {
+  set_time_limit(120s)
+  tab = open_paused()
+  for _ in 0..2 { tab.click("Wait for a caller") }
+  garden(tab, "Poplar", ["E7"])
+  garden(tab, "Stone", ["H9", "E2"])
+  garden_and_watch(tab, "Prune", ["E7"])
+  blame = "Erased on Monday at 13:00, when you moved a stone from H9 to E2."
+  both = "{blame} The water no longer reaches F7. The tree at E7 now stays low."
+  expect read(tab, "#board .blame") == [both]
+  garden_and_watch(tab, "Stone", ["E2", "H9"])
+  expect read(tab, "#board .blame") == ["{blame} The tree at E7 now stays low."]
+  for button in [css("#journal li:first-child button"), "Strike it out"] { tab.click(button) }
+  expect read(tab, "#board .blame") == [both]
 }
