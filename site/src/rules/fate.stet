@@ -11,7 +11,7 @@ pub fn Change.new(number: VillageNumber, actions: [Action], deed: Int) -> Change
   require 0 <= deed < actions.size
   claim result.action == actions[deed]
   claim result.before.village == present_after(number, actions[..deed])
-  claim result.after.village == present_after(number, actions[..deed + 1])
+  claim result.after.village == present_after(number, actions)
 
   Change {
     action: actions[deed],
