@@ -28,6 +28,9 @@ what happened. The Almanac has the laws of trees and water.
 - A deed gets one notice for all that it erased, which names it and each person, and one for all that
   it granted or restored. The board and the ledger give each person's own reason. In the evening
   there are no notices, since the ledger has it all.
+- The board names the deed that erased a favor. Its reasons are what the thing had just before that
+  deed and lacks now, and go unsaid only while naming the deed tells it all. A ledger keeps the reasons
+  of that moment.
 - Pointing at a request, tapping it or focusing it picks out its plots in both centuries.
 - A wish is granted if the thing exists at any time from the asking to the deadline, so planting
   ahead counts, and so does a deed that's begun in the last minute. After that, the person gives up.
@@ -105,12 +108,13 @@ words/story.stet, words/strikes.stet and app.stet.
 4. **The board and the ledger tell all.** The list of requests has everyone who has asked, each
    standing as above. An evening's ledger has each of that day's grants, erasures, restorations and
    missed deadlines, once and in order of time, and nothing else.
-5. **An erased favor has real reasons.** They're exactly what the thing needed and lost with the deed
-   that's named, on every plot where it stood: its stone, its sun, its water, a dry bank or its trees.
-   There's always at least one. Each gets its sentence, and nothing else does. They go unsaid only if
-   the deed felled or pruned the thing's own tree, or carried off its own stone. They're proved true
-   only just after that deed: later deeds can make them false, and the board still shows them (see
-   REVIEWS.md). What the sentences say, including what became of a lost tree, is only tested.
+5. **An erased favor has real reasons.** They're exactly what the thing had just before the deed that's
+   named, and lacks after all the deeds that it's given, on every plot where it stood: its stone, its
+   grass, its sun, its water, a dry bank or its trees. There's always at least one. Each gets its
+   sentence, and nothing else does. They go unsaid only while all that it lacks is a stone that the
+   deed carried off, a tree that it felled and that nothing has replaced, or a tree that it pruned.
+   What the sentences say, including what became of a lost tree, is only tested. So is giving the
+   board every deed that it has heard of, and a ledger just those until the erasure.
 6. **A week holds only deeds that could have been done.** Each was allowed on its village's land after
    those before it, and had its hour or the rest of its day. A deed is refused exactly when it was
    aimed in another village, it's dark or its plots don't suit it. Acting adds just that deed to the
@@ -155,6 +159,9 @@ These are only tested:
 - Where the water goes, which is compared with a slow, plain model.
 - Whether a lost tree died, lived on, sprouted late or never did. That's compared with a witness who
   looks at the village every year.
+- That each reason is true of the two pictures, whatever is done after the erasure, and that a pruned
+  tree's end is told unless it came with the pruning. A witness reads the sentences after random deeds
+  beside each favor in six villages.
 - The count of erasures in Friday's verdict. It, the board and the ledger are compared with another
   witness, over 25 whole weeks of mischief in village 1, and at least one in each of the others.
 - That a strike leaves the very week that a rest would have. In each of the hundred, it's compared

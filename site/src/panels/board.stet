@@ -2,6 +2,7 @@
 import ../rules/clock { clock_text, day_of, hour }
 import ../rules/fate { Change }
 import ../rules/ledger { Request }
+import ../rules/week { Deed, actions_of }
 import ../rules/wishes { Wish }
 import ../scene/markers { mood }
 import ../scene/people { Portrait }
@@ -73,7 +74,7 @@ view Notice(request: Request) {
         }
       </header>
       if request.standing is :erased(deed) {
-        <Blame wish={@wish} deed={deed}/>
+        <Blame wish={@wish} deed={deed} deeds={ripple.deeds}/>
       } else {
         <p class="plea">"“{@wish.plea}”"</p>
         <Hint wish={@wish}/>
@@ -91,13 +92,13 @@ view Hint(wish: Wish) {
   }
 }
 
-// Names the deed that erased a favor, and says how it did.
-pub view Blame(wish: Wish, deed: Int) {
-  live culprit = game.deeds.get(deed)
+// Names the deed that erased a favor, and says what the thing lacks once all of `deeds` are done.
+pub view Blame(wish: Wish, deed: Int, deeds: List<Deed>) {
+  live culprit = deeds.get(deed)
   live reason = if @culprit is none {
     ""
   } else {
-    explain_loss(Change(game.village_number, game.actions, deed), wish).join(" ")
+    explain_loss(Change(game.village_number, actions_of(deeds), deed), wish).join(" ")
   }
 
   if @culprit is some(culprit) {

@@ -107,7 +107,8 @@ view Account(entry: Entry) {
     :too_late => <p>"They waited until {time}."</p>
     :deed(deed, :erased) => {
       if stands(entry.wish) { <span class="badge success">"since restored"</span> }
-      <Blame wish={entry.wish} deed={deed}/>
+      // A ledger is a record, so it keeps the reasons of that moment.
+      <Blame wish={entry.wish} deed={deed} deeds={game.deeds.filter(done => done.at <= entry.at)}/>
     }
     :deed(deed, effect) => {
       action = game.actions.get(deed) else return

@@ -1,28 +1,36 @@
-// What a deed did to one tree, found by comparing the century with it to the century without it.
+// What has become of one tree since a deed, found by comparing the century as it was just before
+// the deed with the century as it is now.
 import ./action { Action }
 import ./founding { VillageNumber }
 import ./growth { Event }
 import ./replay { Outcome, present_after, replay }
 import ./spot { Spot }
+import ./tree { Tree }
 
-pub data Change { action: Action, before: Outcome, after: Outcome }
+// `after` has the later deeds too, and `just_after` doesn't.
+pub data Change { action: Action, before: Outcome, just_after: Outcome, after: Outcome }
 
 pub fn Change.new(number: VillageNumber, actions: [Action], deed: Int) -> Change {
   require 0 <= deed < actions.size
   claim result.action == actions[deed]
   claim result.before.village == present_after(number, actions[..deed])
+  claim result.just_after.village == present_after(number, actions[..deed + 1])
   claim result.after.village == present_after(number, actions)
 
+  just_after = replay(number, actions[..deed + 1])
   Change {
     action: actions[deed],
     before: replay(number, actions[..deed]),
-    after: replay(number, actions[..deed + 1]),
+    just_after,
+    after: if deed + 1 == actions.size { just_after } else { replay(number, actions) },
   }
 }
 
 pub type Fate =
   | felled
-  | pruned
+  // In these two, the tree that's there in the past may come to an end as well.
+  | pruned(end: Event?)
+  | replaced(sapling: Tree, end: Event?)
   | never_sprouted
   | sprouted_late(year: Int)
   | killed(Event)
@@ -32,27 +40,45 @@ pub type Fate =
 
 // Says why the tree that was last on a spot, living or dead, no longer gives what it did. Several
 // trees can take turns on one spot, so this follows the one that was planted or the one that a jay
-// sowed, whichever it was.
+// sowed, whichever it was. If the gardener has put its like in its place, this follows that.
 pub fn Change.fate(self, spot: Spot) -> Fate {
-  claim if result == :felled { @action == :fell(spot) }
-  claim if result == :pruned {
-    @action == :prune(spot) and @before.village.plot(spot).cover is not :dead_tree(_, _)
+  claim if result == :felled { @after.past.tree(spot) is none }
+  claim if result is :pruned(_) {
+    @after.past.tree(spot)?.is_pruned == true
+      and @before.village.plot(spot).cover is not :dead_tree(_, _)
   }
 
-  claim if result is :killed(end) | :rotted_away(end) {
+  claim if result is :replaced(sapling, _) { @after.past.tree(spot) == sapling }
+  claim if result is :killed(end)
+      | :rotted_away(end)
+      | :pruned(some(end))
+      | :replaced(_, some(end)) {
     end.spot == spot and @after.events.has(end)
   }
 
   claim if result is :spared(end) { end.spot == spot and @before.events.has(end) }
 
   stood_dead = @before.village.plot(spot).cover is :dead_tree(_, _)
+  was_sown = sowing_year(@before, spot) is not none
   var born = 0
-  if sowing_year(@before, spot) is not none {
-    born = sowing_year(@after, spot) else return :never_sprouted
-  } else if @action == :fell(spot) {
-    return :felled
-  } else if @action == :prune(spot) and not stood_dead {
-    return :pruned
+  if was_sown and sowing_year(@after, spot) is some(year) {
+    born = year
+  } else if was_sown and @after.village.tree(spot)?.species != :oak {
+    return :never_sprouted
+  } else {
+    sapling = @after.past.tree(spot) else return :felled
+    lost = if was_sown {
+      Tree { species: :oak }
+    } else {
+      @before.past.tree(spot) else panic("nothing grew there")
+    }
+
+    end = @after.events.first_where(event => event.spot == spot)
+    if sapling.species != lost.species or (lost.is_pruned and not sapling.is_pruned) {
+      return :replaced(sapling, end)
+    }
+
+    if sapling.is_pruned and not lost.is_pruned and not stood_dead { return :pruned(end) }
   }
 
   old_death = @before.events.last_where(event => stood_dead and ends_tree(event, spot))

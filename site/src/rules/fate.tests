@@ -41,14 +41,21 @@ fn was_witnessed(fate: Fate, spot: Spot, before: [Village], after: [Village]) ->
   lost = sightings(before, spot).last() else return false
   was_planted = lost.birth() <= 0
   remains = before[century].plot(spot).cover
-  last_seen = sightings(after, spot).last_where(seen => (seen.birth() <= 0) == was_planted) else {
+
+  // Nobody would agree that an oak never sprouted, with an oak standing there.
+  last_seen = sightings(after, spot).last_where(seen => {
+    (seen.birth() <= 0) == was_planted
+      or (not was_planted and seen.year == century and seen.tree.species == :oak)
+  }) else {
     return fate == if was_planted { Fate.felled } else { :never_sprouted }
   }
 
   last_seen.tree.species == lost.tree.species and match fate {
-    :felled | :never_sprouted => false
-    :pruned =>
-      last_seen.tree.is_pruned and not lost.tree.is_pruned and remains is not :dead_tree(_, _)
+    :felled | :never_sprouted | :replaced(_, _) => false
+    :pruned(end) => last_seen.tree.is_pruned
+      and not lost.tree.is_pruned
+      and remains is not :dead_tree(_, _)
+      and last_seen.year + 1 == (end?.year else century + 1)
     :sprouted_late(year) =>
       last_seen.year == century and year == last_seen.birth() and year > lost.birth()
     :killed(end) => end.year == last_seen.year + 1
@@ -126,7 +133,7 @@ test "where trees compete for a plot, every possible deed's fates are what a wit
     fates += check_fates(1, garden, all_spots.flat_map(spot => deeds_on(spot, village)))
   }
 
-  expect [Fate.felled, :pruned, :never_sprouted].all(fate => fates.has(fate))
+  expect [Fate.felled, :pruned(none), :never_sprouted].all(fate => fates.has(fate))
   expect fates.any(fate => fate is :sprouted_late(_)) and fates.any(fate => fate is :killed(_))
   expect fates.any(fate => fate is :rotted_away(_)) and fates.any(fate => fate is :spared(_))
 }

@@ -1,5 +1,4 @@
-// Why a thing that was there before a deed isn't there after it.
-import ./action { Action }
+// Why a thing that was there before a deed isn't there now.
 import ./fate { Change }
 import ./need { Need }
 import ./spot { Spot }
@@ -7,7 +6,7 @@ import ./village { Village, Water }
 import ./wishes { Wish }
 
 // Something that the thing can't do without, and has lost.
-pub type Loss = stone | sun(to: Spot) | water(now: Water) | dry_bank | tree(Spot)
+pub type Loss = stone | grass | sun(to: Spot) | water(now: Water) | dry_bank | tree(Spot)
 
 // Whether the tree that grew on `root` gives the thing on `spot` its shade, its log or its very
 // self.
@@ -23,8 +22,8 @@ spec fn leans_on(need: Need, spot: Spot, root: Spot, village: Village) -> Bool {
 pub spec fn Loss.is_real(self, need: Need, spot: Spot, before: Village, after: Village) -> Bool {
   plot = after.plot(spot)
   match self {
-    :stone =>
-      need is :warm_stone | :mossy_stone and (plot.cover != :stone or plot.ground != :meadow)
+    :stone => need is :warm_stone | :mossy_stone and plot.cover != :stone
+    :grass => need is :warm_stone | :mossy_stone and plot.ground != :meadow
     :sun(near) => need == :warm_stone and after.shades(near, spot, 0)
     :water(now) => need is :pond | :current | :log_bridge
       and now == plot.water
@@ -48,8 +47,9 @@ fn losses(need: Need, spot: Spot, before: Village, after: Village) -> List<Loss>
 
   plot = after.plot(spot)
   var found = List<Loss>()
-  if need is :warm_stone | :mossy_stone and not (plot.cover == :stone and plot.ground == :meadow) {
-    found.push(:stone)
+  if need is :warm_stone | :mossy_stone {
+    if plot.cover != :stone { found.push(:stone) }
+    if plot.ground != :meadow { found.push(:grass) }
   }
 
   if need is :pond | :current | :log_bridge and plot.water != before.plot(spot).water {
@@ -96,7 +96,7 @@ pub spec fn Reason.is_real(self, wish: Wish, change: Change) -> Bool {
     and @loss.is_real(wish.need, @spot, change.before.village, change.after.village)
 }
 
-// All that a deed took from the thing that was wished for, on every plot where it stood.
+// All that the thing had just before a deed and lacks now, on every plot where it stood.
 pub fn reasons(wish: Wish, change: Change) -> List<Reason> {
   claim every reason in result { reason.is_real(wish, change) }
   claim every reason: Reason {
@@ -124,28 +124,34 @@ pub fn reasons(wish: Wish, change: Change) -> List<Reason> {
   found
 }
 
-// Whether the action laid hands on the thing's own stone or tree. Pruning doesn't count for a dead
-// tree, since it isn't plain why that should matter.
-pub spec fn speaks_for_itself(action: Action, need: Need, spot: Spot, before: Village) -> Bool {
-  match action {
-    :move_stone(from, _) => need is :warm_stone | :mossy_stone and from == spot
-    :fell(root) => leans_on(need, spot, root, before)
-    :prune(root) => leans_on(need, spot, root, before) and need != :dead_tree
-    :plant(_, _) | :dig(_) | :fill(_) => false
+// Whether the loss is the deed's own handiwork on the thing's stone or tree, which nothing has since
+// undone. Pruning doesn't count for a dead tree, since it isn't plain why that should matter.
+pub spec fn Reason.speaks_for_itself(self, need: Need, change: Change) -> Bool {
+  match (@loss, change.action) {
+    (:stone, :move_stone(from, _)) => from == @spot
+    (:tree(root), :fell(felled)) => felled == root and change.after.past.tree(root) is none
+    (:tree(root), :prune(pruned)) =>
+      pruned == root and change.after.past.tree(root)?.is_pruned == true and need != :dead_tree
+    else => false
   }
 }
 
 // Whether naming the deed tells of this loss already.
-pub fn Loss.goes_without_saying(self, spot: Spot, change: Change) -> Bool {
+pub fn Reason.goes_without_saying(self, change: Change) -> Bool {
   claim every need: Need {
-    if result and @is_real(need, spot, change.before.village, change.after.village) {
-      speaks_for_itself(change.action, need, spot, change.before.village)
+    if result and @loss.is_real(need, @spot, change.before.village, change.after.village) {
+      @speaks_for_itself(need, change)
     }
   }
 
-  match self {
-    :stone => change.action is :move_stone(from, _) and from == spot
-    :tree(root) => change.fate(root) is :felled | :pruned
-    :sun(_) | :water(_) | :dry_bank => false
+  match @loss {
+    :stone => change.action is :move_stone(from, _) and from == @spot
+    :tree(root) => match change.fate(root) {
+      :felled => change.action == :fell(root)
+      :pruned(none) => change.action == :prune(root)
+      :pruned(some(end)) => change.action == :prune(root) and change.just_after.events.has(end)
+      else => false
+    }
+    :grass | :sun(_) | :water(_) | :dry_bank => false
   }
 }

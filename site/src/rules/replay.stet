@@ -50,15 +50,17 @@ pub spec fn can_follow(number: VillageNumber, earlier: [Action], action: Action)
   gardened(number, earlier) is some(village) and action.is_allowed(village)
 }
 
-// A village some years on, with all that happened on the way there.
-pub data Outcome { village: Village, events: List<Event> }
+// A village some years on, with the past that it grew from and all that happened on the way.
+pub data Outcome { past: Village, village: Village, events: List<Event> }
 
 pub fn replay(number: VillageNumber, actions: [Action], years: Int = century) -> Outcome {
   claim result.village == aged(gardened(number, actions), years)
+  claim result.past == gardened(number, actions)
 
-  var village = past_after(number, actions), events = List<Event>()
+  past = past_after(number, actions)
+  var village = past, events = List<Event>()
   for _ in 0..years { events += grow_one_year(edit village) }
-  Outcome { village, events }
+  Outcome { past, village, events }
 }
 
 pub fn present_after(number: VillageNumber, actions: [Action]) -> Village {

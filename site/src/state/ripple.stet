@@ -20,9 +20,18 @@ pub live is_traveling = @old_news is not none
 
 // The present doesn't hear of a deed until its ripple gets there, or the deeds change again. Old
 // requests that outlived their deeds would blame whichever had taken their places.
-pub live requests = match @old_news {
-  some(news) if game.village_number == news.village and game.deeds == news.deeds => news.requests
-  else => game.requests
+live lag: OldNews? = match @old_news {
+  some(news) if game.village_number == news.village and game.deeds == news.deeds => news
+  else => none
+}
+
+pub live requests = @lag?.requests else game.requests
+
+// The deeds that those requests have heard of.
+pub live deeds: List<Deed> = if @lag is none {
+  game.deeds
+} else {
+  game.deeds[..game.deeds.size - 1]
 }
 
 pub live village = if @year == century {

@@ -6,8 +6,8 @@ import ../rules/devise { devise }
 import ../rules/fate { Change }
 import ../rules/fixtures { deeds_on }
 import ../rules/founding { VillageNumber }
-import ../rules/replay { Outcome, past_after, present_after, replay }
-import ../rules/spot { Spot, all_spots, at }
+import ../rules/replay { Outcome, past_after, replay }
+import ../rules/spot { all_spots, at }
 import ../rules/village { Village }
 import ../rules/wishes { Answer, Wish, answer_to, first_wishes }
 import ./story { describe_event, explain_loss }
@@ -17,6 +17,8 @@ fn is_so(sentence: Str, wish: Wish, past: Village, century: Outcome) -> Bool {
   present = century.village
   match sentence.replace(",", "").replace(".", "").words().list() {
     ["The", "stone", "is", "gone", "from", plot] => present.plot(at(plot)).cover != :stone
+    ["The", "grass", "at", plot, "is", "now", "a", "ditch"] =>
+      present.plot(at(plot)).ground == :ditch
     ["The", "tree", "at", near, "now", "shades", plot] => at(plot).neighbors().has(at(near))
       and present.tree(at(near)) is some(tree)
       and tree.casts_shade()
@@ -29,6 +31,13 @@ fn is_so(sentence: Str, wish: Wish, past: Village, century: Outcome) -> Bool {
         and spot.shifted(1, 0) is some(tip)
         and present.plot(tip).water != :dry
     })
+    ["The", "far", "bank", "of", plot, "is", "now", "under", "water"] =>
+      at(plot).shifted(1, 0) is some(bank) and present.plot(bank).water != :dry
+    ["The", "tree", "at", plot, "was", "pruned"] => past.tree(at(plot))?.is_pruned == true
+    ["The", "tree", "at", plot, "was", "replaced", "by", _, shape, species] => past.tree(at(plot))
+        is some(tree)
+      and tree.species.name == species
+      and tree.is_pruned == (shape == "pruned")
     ["The", "tree", "at", plot, "is", "gone"] => past.tree(at(plot)) is none
     ["The", "tree", "at", plot, "now", "stays", "low"] => present.tree(at(plot))?.is_pruned == true
     ["The", "oak", "at", plot, "never", "sprouted"] => present.tree(at(plot))?.species != :oak
@@ -37,7 +46,7 @@ fn is_so(sentence: Str, wish: Wish, past: Village, century: Outcome) -> Bool {
       present.tree(at(plot)) is some(oak) and "{calendar_year(present.year - oak.age)}" == year
     ["The", species, "at", plot, "never", ..] =>
       present.tree(at(plot)) is some(tree) and tree.species.name == species
-    ["Nothing", "is", "left", "of", "it"] => true
+    ["Nothing", "is", "left", "of", "it"] => not wish.is_met_in(present)
     else => century.events.any(event => describe_event(event) == sentence)
   }
 }
@@ -106,7 +115,7 @@ test "whatever is done after an erasure, its reasons are true, and unsaid only i
   var dice = random.new(number), way = List<Action>(), count = 0
   for answer in answers {
     way += answer.actions
-    for _ in 0..6 { count += check_reasons(edit dice, number, answer.wish, way) }
+    for _ in 0..20 { count += check_reasons(edit dice, number, answer.wish, way) }
   }
 
   expect count > 300

@@ -4,7 +4,7 @@ import ../rules/clock { calendar_year }
 import ../rules/fate { Change, Fate }
 import ../rules/founding { VillageNumber }
 import ../rules/growth { Event }
-import ../rules/loss { Reason, reasons, speaks_for_itself }
+import ../rules/loss { Reason, reasons }
 import ../rules/replay { replay }
 import ../rules/spot { Spot }
 import ../rules/wishes { Wish }
@@ -30,8 +30,8 @@ fn predicate(event: Event) -> Text {
   }
 }
 
-// Says how a deed came to erase a favor, in a sentence for each thing that was lost. There are none
-// if the deed speaks for itself, as when the very tree was felled.
+// Says what a favor has lost since just before the deed that erased it, in a sentence for each
+// thing. There are none while the deed speaks for itself, as when the very tree was felled.
 pub fn explain_loss(change: Change, wish: Wish) -> List<Text> {
   claim every sentence in result {
     any reason: Reason {
@@ -42,7 +42,7 @@ pub fn explain_loss(change: Change, wish: Wish) -> List<Text> {
   claim every reason: Reason {
     if reason.is_real(wish, change) {
       if result.is_empty() {
-        speaks_for_itself(change.action, wish.need, reason.spot, change.before.village)
+        reason.speaks_for_itself(wish.need, change)
       } else {
         result.has(describe_loss(reason, change))
       }
@@ -50,7 +50,7 @@ pub fn explain_loss(change: Change, wish: Wish) -> List<Text> {
   }
 
   lost = reasons(wish, change)
-  if lost.all(reason => reason.loss.goes_without_saying(reason.spot, change)) { return [] }
+  if lost.all(reason => reason.goes_without_saying(change)) { return [] }
 
   // Two plots can have lost the same tree.
   var sentences = List<Text>()
@@ -62,11 +62,16 @@ fn describe_loss(reason: Reason, change: Change) -> Text {
   place = reason.spot.name()
   match reason.loss {
     :stone => "The stone is gone from {place}."
+    :grass => "The grass at {place} is now a ditch."
     :sun(near) => "The tree at {near.name()} now shades {place}."
     :water(:dry) => "The water no longer reaches {place}."
     :water(:still) => "The water at {place} no longer runs."
     :water(:running) => "The brook now rushes through {place}."
-    :dry_bank => "The log’s far end now lies in water."
+    :dry_bank
+      if reason.spot.shifted(-1, 0) is some(root)
+        and change.after.village.plot(root).cover is :log(_) =>
+          "The log’s far end now lies in water."
+    :dry_bank => "The far bank of {place} is now under water."
     :tree(root) => describe_fate(change.fate(root), root)
   }
 }
@@ -75,7 +80,13 @@ fn describe_fate(fate: Fate, root: Spot) -> Text {
   place = root.name()
   match fate {
     :felled => "The tree at {place} is gone."
-    :pruned => "The tree at {place} now stays low."
+    :pruned(none) => "The tree at {place} now stays low."
+    :pruned(some(end)) => "The tree at {place} was pruned. {describe_event(end)}"
+    :replaced(sapling, end) => {
+      kind = "{if sapling.is_pruned { "a pruned" } else { "an unpruned" }} {sapling.species.name}"
+      sequel = if end is some(event) { " {describe_event(event)}" } else { "" }
+      "The tree at {place} was replaced by {kind}.{sequel}"
+    }
     :never_sprouted => "The oak at {place} never sprouted."
     :sprouted_late(year) =>
       "The oak at {place} only sprouted in {calendar_year(year)}, and is too young."

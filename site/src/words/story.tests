@@ -94,6 +94,48 @@ test "an oak that comes a generation later is too young to give shade" {
     == "The oak at C6 only sprouted in 1997, and is too young."
 }
 
+// Grants a wish, erases it with the first of these deeds, and explains how it stands after the
+// rest.
+fn why_still(asker: Str, then: [Action]) -> Text {
+  answer = answer_to(asker)
+  explain_loss(Change(1, answer + then, answer.size), wish_of(asker)).join(" ")
+}
+
+test "a deed speaks for itself only until another adds to the harm" {
+  (lift, prune) = (Action.move_stone(at("C1"), at("A2")), Action.prune(at("E7")))
+  expect why_still("Edith", [:fell(at("A4")), :dig(at("H2"))]) == ""
+  expect why_still("Edith", [:fell(at("A4")), :plant(:apple, at("A4"))])
+    == "The tree at A4 was replaced by an unpruned apple."
+  expect why_still("Tom", [prune, :fell(at("E7"))]) == "The tree at E7 is gone."
+  expect why_still("Tom", [prune, :plant(:poplar, at("C7"))])
+    == "The tree at E7 was pruned. In 2007 the poplar at E7 was crushed by the poplar from C7."
+  expect why_still("Mr. Finch", [lift, :plant(:oak, at("B2"))])
+    == "The stone is gone from C1. The tree at B2 now shades C1."
+  expect why_still("Mr. Finch", [lift, :dig(at("C1")), :move_stone(at("A2"), at("C1"))])
+    == "The grass at C1 is now a ditch."
+}
+
+test "a tree that's planted again is judged as it now grows" {
+  expect why_still("Pip", [:fell(at("B9")), :plant(:oak, at("B9"))])
+    == "The tree at B9 was replaced by an unpruned oak."
+  expect why_still("Edith", [:fell(at("A4")), :plant(:willow, at("A4"))])
+    == "The tree at A4 was replaced by an unpruned willow. In 1947 the willow at A4 died of thirst."
+  expect why_still("Mabel", [:fell(at("I2")), :dig(at("G3")), :plant(:oak, at("I2"))])
+    == "In 1947 the oak at I2 rotted in the wet ground."
+}
+
+expect why_still("Tom", [:dig(at("G7")), :fell(at("E7"))])
+  == "The tree at E7 is gone. The far bank of F7 is now under water."
+
+test "an oak isn't said to have never sprouted where the gardener's own now stands" {
+  actions = [
+    Action.plant(:oak, at("C3")), :move_stone(at("D7"), at("D5")), :move_stone(at("E5"), at("A2")),
+    :move_stone(at("D5"), at("A7")), :fell(at("C3")), :plant(:oak, at("C5")), :prune(at("C5")),
+  ]
+  expect explain_loss(Change(1, actions, 3), wish_of("Dr. Osei"))
+    == ["The stone is gone from D5.", "The tree at C5 now stays low."]
+}
+
 test "a deed's consequences leave out what would have happened anyway" {
   story = consequences(1, [:dig(at("G4"))], 0)
   expect story.caused.map(describe_event) == ["In 1947 the oak at I5 rotted in the wet ground."]
