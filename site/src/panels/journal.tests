@@ -1,5 +1,5 @@
 import test_tabs { css, wait }
-import ../player { garden, garden_and_watch, open_paused, read, rest_until_evening }
+import ../player { garden, garden_and_watch, go_to, open_paused, read, rest_until_evening }
 
 with test_tabs
 
@@ -47,4 +47,28 @@ test "someone who gives up is announced at once, and the evening says when it wa
   rest_until_evening(tab)
   expect read(tab, "#missed p")
     == ["They waited until 16:00.", "They waited until 20:00.", "They waited until 20:00."]
+}
+
+test "a poplar that falls on the mill leaves no log, and the journal, its pin and its label say why" {
+  set_time_limit(120s)
+  tab = open_paused()
+  go_to(tab, 33)
+  garden_and_watch(tab, "Poplar", ["B5"])
+  fall = "In 2007 the poplar at B5 blew down and left no log, since it hit the mill."
+  expect read(tab, "#journal p") == [fall]
+  expect read(tab, ".is-waiting h3").has("Gus: a log across the brook at C4–C6")
+  tab.click(fall)
+  expect read(tab, "#present .label").has("blown down on the mill: no log")
+  garden_and_watch(tab, "Poplar", ["B4"])
+  expect read(tab, ".favors li") == ["Gus ♥"]
+  expect read(tab, "#journal p")[0] == "In 2007 the poplar at B4 blew down."
+}
+
+test "a poplar that falls out of the village leaves no log, and the journal says why" {
+  tab = open_paused()
+  garden_and_watch(tab, "Poplar", ["H8"])
+  expect read(tab, "#journal p")[1]
+    == "In 2007 the poplar at H8 blew down and left no log, since it fell out of the village."
+  tab.type("Year to look at", "2010")
+  expect read(tab, "#present .label").has("blown out of the village: no log")
 }
