@@ -38,6 +38,10 @@ what happened. The Almanac has the laws of trees and water.
 - A slip can be struck from the journal until dusk. After that, mend it with another deed, or live
   the day again from its evening.
 - The years stay 1927 and 2027 all week, so only a deed can change the present.
+- A poplar leaves no log if it hits a building or the bench, or falls out of the village. The journal,
+  its pin and its label in the later view say so, and why.
+- A log is across the brook only with running water under its middle and none under its end. The
+  Almanac has both laws, and a log's hint rules out a far bank that has a building or water.
 - A log blocks only its root's plot, so an oak can sprout through the rest of it.
 - A jay's oak counts the year of its sprouting. So it rots after 19 years in wet ground, where a
   planted one takes the Almanac's 20.
@@ -153,6 +157,10 @@ These are only tested:
   the page and played there in villages 1, 2, 37 and 100.
 - The rest of what "The villages" says about land and wishes, in each of the hundred. Outside village
   1, pleas are searched for buildings and for words of time, and each answer is compared with its hint.
+- That each bank that a log's hint allows grants the wish, in each of the hundred, if the old gardener's
+  way has been followed until then. The exceptions are one bank each in villages 64, 73, 87 and 100,
+  where an old poplar crushes the sapling and the journal says so. Also that a fall is said to have
+  left no log just when it didn't, and with a true cause.
 - What a year of growth does, and that it never panics. In random gardens, each year's events are
   compared with what changed. It's proved that a tree's ailment is real, and that it has one whenever
   its soil or light is wrong.

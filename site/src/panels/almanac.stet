@@ -27,6 +27,13 @@ pub view Almanac(on.close) {
         "It goes sideways or downhill from the spring at E1, and runs by the shortest open way to F9. "
         "Anywhere else, it lies still. Either kind dampens the eight plots round it."
       </dd>
+      <dt>"Logs"</dt>
+      <dd>
+        "A fallen poplar lies over the next two plots downwind. It leaves no log if it hits a building "
+        "or the bench, or falls out of the village, since it’s then sawn up. A log is across the brook "
+        "only if the first of those plots has running water, and the second has no water. So a log "
+        "whose end lies in the water, as at a bend, doesn’t count."
+      </dd>
       <dt>"Time"</dt>
       <dd>
         "A minute passes each second, and a deed takes an hour. A wish has to be answered by its "

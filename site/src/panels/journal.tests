@@ -58,10 +58,10 @@ test "a poplar that falls on the mill leaves no log, and the journal, its pin an
   expect read(tab, "#journal p") == [fall]
   expect read(tab, ".is-waiting h3").has("Gus: a log across the brook at C4–C6")
   tab.click(fall)
-  expect read(tab, "#present .label").has("blown down on the mill: no log")
+  expect read(tab, "#present .label").has("no log: hit the mill")
   garden_and_watch(tab, "Poplar", ["B4"])
   expect read(tab, ".favors li") == ["Gus ♥"]
-  expect read(tab, "#journal p")[0] == "In 2007 the poplar at B4 blew down."
+  expect read(tab, "#journal p")[1] == "In 2007 the poplar at B4 blew down."
 }
 
 test "a poplar that falls out of the village leaves no log, and the journal says why" {
@@ -70,5 +70,5 @@ test "a poplar that falls out of the village leaves no log, and the journal says
   expect read(tab, "#journal p")[1]
     == "In 2007 the poplar at H8 blew down and left no log, since it fell out of the village."
   tab.type("Year to look at", "2010")
-  expect read(tab, "#present .label").has("blown out of the village: no log")
+  expect read(tab, "#present .label").has("no log: fell outside")
 }

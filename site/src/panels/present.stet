@@ -48,11 +48,15 @@ pub view Present() {
 
 fn is_recent(event: Event, year: Int) -> Bool { 0 <= year - event.year < years_in_the_news }
 
-table headline(what: Happening) -> Str {
-  :sprouted(_)        => "a jay’s acorn"
-  :died(:shade(_, _)) => "shaded out"
-  :died(:wet_roots)   => "too wet"
-  :died(:thirst)      => "too dry"
-  :fell               => "blown down"
-  :crushed(_)         => "crushed"
+fn headline(what: Happening) -> Text {
+  match what {
+    :sprouted(_) => "a jay’s acorn"
+    :died(:shade(_, _)) => "shaded out"
+    :died(:wet_roots) => "too wet"
+    :died(:thirst) => "too dry"
+    :fell(:log) => "blown down"
+    :fell(:hit(landmark)) => "no log: hit the {landmark.name}"
+    :fell(:outside) => "no log: fell outside"
+    :crushed(_) => "crushed"
+  }
 }

@@ -34,7 +34,7 @@ view Pin(year: Int) {
   <button
     class="plain pin"
     class.death={@events.any(event => event.what is :died(_) | :crushed(_))}
-    class.windfall={@events.any(event => event.what == :fell)}
+    class.windfall={@events.any(event => event.what is :fell(_))}
     class.ahead={year > ripple.year}
     style.left="{year}%"
     aria-label={@story}

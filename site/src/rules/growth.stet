@@ -1,7 +1,7 @@
 // What the years do to a village when nobody tends it. Nothing here is left to chance.
 import ./spot { Spot, all_spots }
 import ./tree { Species, Tree }
-import ./village { Village }
+import ./village { Landmark, Village }
 
 pub const century = 100
 pub const years_to_die = 20
@@ -12,7 +12,10 @@ pub const falling_age = 80
 
 pub type Ailment = shade(from: Spot, species: Species) | wet_roots | thirst
 
-pub type Happening = sprouted(parent: Spot) | died(Ailment) | fell | crushed(poplar: Spot)
+// The villagers saw up a trunk that hits a building, or that falls out of the village.
+pub type Landing = log | hit(Landmark) | outside
+
+pub type Happening = sprouted(parent: Spot) | died(Ailment) | fell(Landing) | crushed(poplar: Spot)
 
 // Something that happened to the tree on one spot.
 pub data Event { year: Int, spot: Spot, species: Species, what: Happening }
@@ -90,18 +93,25 @@ fn sow(edit village: Village, parent: Spot) -> List<Event> {
 
 fn topple(edit village: Village, root: Spot) -> List<Event> {
   year = village.year
-  var events: List<Event> = [Event { year, spot: root, species: :poplar, what: :fell }]
-  beneath = under_log(root)
-  for spot in beneath {
+  landing = find_landing(village, root)
+  var events: List<Event> = [Event { year, spot: root, species: :poplar, what: :fell(landing) }]
+  for spot in under_log(root) {
     victim = village.tree(spot) else continue
     village.plot(spot).cover = :bare
     events.push(Event { year, spot, species: victim.species, what: :crushed(root) })
   }
 
-  // The villagers saw up a trunk that hits a building, or that falls out of the village.
-  has_room = beneath.count(spot => village.plot(spot).ground is not :built(_)) == 2
-  village.plot(root).cover = if has_room { :log(year) } else { :bare }
+  village.plot(root).cover = if landing == :log { :log(year) } else { :bare }
   events
+}
+
+fn find_landing(village: Village, root: Spot) -> Landing {
+  beneath = under_log(root)
+  for spot in beneath {
+    if village.plot(spot).ground is :built(landmark) { return :hit(landmark) }
+  }
+
+  if beneath.size == 2 { :log } else { :outside }
 }
 
 fn rot(edit village: Village, spot: Spot, last_year: Int) {

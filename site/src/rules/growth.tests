@@ -59,7 +59,7 @@ test "trees of the same height live side by side" {
 
 test "a poplar falls downwind, on whatever grows there" {
   expect story_of([("E7", poplar), ("G7", willow)])
-    == [(80, at("E7"), :fell), (80, at("G7"), :crushed(at("E7")))]
+    == [(80, at("E7"), :fell(:log)), (80, at("G7"), :crushed(at("E7")))]
 }
 
 test "a pruned tree neither seeds nor falls" {
@@ -94,7 +94,8 @@ test "a falling poplar crushes a pruned tree too" {
 test "a tree recovers once its shade is gone" {
   // The old poplar shades the apple tree for nine years, and the oak starts afresh in year 40.
   trees = [("C8", apple), ("D8", Tree { ..poplar, age: 70 }), ("B9", oak)]
-  expect story_of(trees) == [(10, at("D8"), :fell), (59, at("C8"), :died(:shade(at("B9"), :oak)))]
+  expect story_of(trees)
+    == [(10, at("D8"), :fell(:log)), (59, at("C8"), :died(:shade(at("B9"), :oak)))]
 }
 
 test "a dying oak still drops its acorn" {
@@ -124,7 +125,8 @@ test "no tree comes or goes without an event, and the years move no stone or wat
         (:tree(tree), :dead_tree(_, since), [event]) =>
           event.what is :died(_) and event.species == tree.species and since == year
         (:tree(tree), :log(_) | :bare, [event]) => event.species == tree.species
-          and (event.what == :fell or (event.what is :crushed(_) and now.cover == :bare))
+          and event.what is :fell(_) | :crushed(_)
+          and (event.what == :fell(:log)) == (now.cover != :bare)
         (:tree(_), _, _) => false
         (_, :tree(tree), [event]) =>
           event.what is :sprouted(_) and tree.species == :oak and tree.age == 0

@@ -91,7 +91,7 @@ pub view Cursor(spot: Spot, note: Str) {
 
 pub view Label(spot: Spot, words: Str) {
   // Words near the left or right corner lean toward the middle, so that they aren't cut off.
-  lean = (spot.row - spot.column) / 7 * 30
+  lean = (spot.row - spot.column) / 7 * max(30, 6 * words.char_count() - 62)
 
   <text class="label" aria-hidden="true" transform={standing_on(spot)} x={lean} y="33">
     {words}

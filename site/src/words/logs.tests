@@ -3,7 +3,7 @@ import ../rules/action { Action }
 import ../rules/clock { Day }
 import ../rules/founding { VillageNumber }
 import ../rules/puzzle { Puzzle }
-import ../rules/replay { past_after, present_after, replay }
+import ../rules/replay { past_after, replay }
 import ../rules/spot { Spot, all_spots, at }
 import ../rules/village { Village }
 import ./needs { hint }
@@ -18,6 +18,11 @@ fn hinted_bank(marked: Spot, past: Village) -> Spot? {
   if past.plot(near).is_open_meadow() { near } else { none }
 }
 
+// An old poplar falls on a sapling here, and the journal says so.
+const crushed_banks: List<(VillageNumber, Spot)> = [
+  (64, at("D1")), (73, at("C4")), (87, at("B4")), (100, at("D2")),
+]
+
 test "in every village, each bank that a log's hint allows grants the wish, and there's one" {
   number: VillageNumber = each(1..=100)
   way = Puzzle(number).way_at(Day.friday.dusk()) else panic("it's Friday evening")
@@ -28,10 +33,11 @@ test "in every village, each bank that a log's hint allows grants the wish, and 
     banks = step.wish.area.spots().filter_map(marked => hinted_bank(marked, past))
     expect banks.has(step.deed.action.spot())
     for bank in banks {
-      // An old poplar crushes this one sapling in 1944, as the journal then says.
-      is_crushed = number == 100 and bank == at("D2")
-      present = present_after(number, earlier + [Action.plant(:poplar, bank)])
-      expect step.wish.is_met_in(present) != is_crushed
+      century = replay(number, earlier + [Action.plant(:poplar, bank)])
+      is_crushed = crushed_banks.has((number, bank))
+      expect step.wish.is_met_in(century.village) != is_crushed
+      expect century.events.any(event => event.spot == bank and event.what is :crushed(_))
+        == is_crushed
     }
   }
 }

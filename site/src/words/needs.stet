@@ -12,7 +12,7 @@ pub table hint(need: Need) -> Str {
   :weeping_willow => "Plant a willow beside water, away from oaks and poplars."
   :withies        => "Plant a willow beside water, then prune it."
   :dead_tree      => "A dead tree stands for 35 years, so it has to die late. An oak takes 66 to kill a willow."
-  :log_bridge     => "Plant a poplar on the bank just upwind of a marked plot. It will fall in 2007."
+  :log_bridge     => "Plant a poplar on the bank just upwind of a marked plot. It will fall across in 2007, so the far bank must have no building and no water."
   :pond           => "Dig a ditch sideways from the brook, as far as a marked plot."
   :current        => "Join the dry ditch to the brook above and below the mill, then dam the old way between."
   :warm_stone     => "Move a stone onto a marked plot that no tree will shade."

@@ -25,7 +25,9 @@ fn predicate(event: Event) -> Text {
     :died(:shade(rival, species)) => "died in the shade of the {species.name} at {rival.name()}"
     :died(:wet_roots) => "rotted in the wet ground"
     :died(:thirst) => "died of thirst"
-    :fell => "blew down"
+    :fell(:log) => "blew down"
+    :fell(:hit(landmark)) => "blew down and left no log, since it hit the {landmark.name}"
+    :fell(:outside) => "blew down and left no log, since it fell out of the village"
     :crushed(poplar) => "was crushed by the poplar from {poplar.name()}"
   }
 }
