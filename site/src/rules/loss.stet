@@ -124,8 +124,8 @@ pub fn reasons(wish: Wish, change: Change) -> List<Reason> {
   found
 }
 
-// Whether the loss is the deed's own handiwork on the thing's stone or tree, which nothing has since
-// undone. Pruning doesn't count for a dead tree, since it isn't plain why that should matter.
+// Whether the loss is the deed's own handiwork on the thing's stone or tree, which nothing has
+// since undone. Pruning doesn't count for a dead tree, since it isn't plain why that should matter.
 pub spec fn Reason.speaks_for_itself(self, need: Need, change: Change) -> Bool {
   match (@loss, change.action) {
     (:stone, :move_stone(from, _)) => from == @spot
