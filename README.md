@@ -31,6 +31,8 @@ what happened. The Almanac has the laws of trees and water.
 - The board names the deed that erased a favor. Its reasons are what the thing had just before that
   deed and lacks now, and go unsaid only while naming the deed tells it all. A ledger keeps the reasons
   of that moment.
+- The plots stay where they are all week, unless you resize or scroll. For that, the page always runs
+  on for a window's height below the pictures, even where it's blank.
 - Pointing at a request, tapping it or focusing it picks out its plots in both centuries.
 - A wish is granted if the thing exists at any time from the asking to the deadline, so planting
   ahead counts, and so does a deed that's begun in the last minute. After that, the person gives up.
@@ -180,6 +182,8 @@ These are only tested:
 - The hours of each day, how news is gathered into notices, and the wording of every sentence.
 - That a tab moves the clock of no week but the one that it shows, that the board lags by one deed at
   most, that a deed is aimed in the village that's shown, and that it falls only on the marked plot.
+- That the plots never move, which is measured through a week at 46 widths from 320 to 1920, and in
+  four scrolled windows.
 - That starting over stays in the same village, and that the ledger asks for the way at the real time.
 - All else that the page draws and does, including a perfect week played from start to finish.
 

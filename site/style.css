@@ -34,6 +34,13 @@ main {
   align-items: start;
 }
 
+/* There's always a window's height of page under the pictures. Otherwise a board that got shorter
+   would pull a scrolled page back, and one that got longer could bring a scroll bar. */
+@media screen {
+  .toolshed { position: relative }
+  .toolshed::after { content: ""; position: absolute; top: 0; width: 1px; height: 100vh; visibility: hidden }
+}
+
 /* News goes at the top, where it covers no tool and no request. */
 .toasts { --toasts-inset: 0.3rem auto auto 50%; translate: -50% }
 

@@ -28,11 +28,13 @@ pub view Masthead() {
       <button class="ghost" on.click={morning.start_over()}>
         <Icon name={icons.rotate_ccw}/>"Start over"
       </button>
-      if not game.week.is_evening() {
-        <ClockButtons/>
-      } else if not ripple.is_traveling {
-        <Evening key={game.village_number}/>
-      }
+      <div class="time-of-day">
+        if not game.week.is_evening() {
+          <ClockButtons/>
+        } else if not ripple.is_traveling {
+          <Evening key={game.village_number}/>
+        }
+      </div>
     </div>
   </header>
 }
