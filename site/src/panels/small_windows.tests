@@ -1,0 +1,81 @@
+// Whether a ledger can be read, and its buttons tapped, however little room there is.
+import test_tabs { BoundingBox, BrowserTab, css, open_blank_tab, wait }
+import ../player { read, well_played }
+import ../rules/clock { Day }
+
+with test_tabs
+
+type Screen { tab: BrowserTab, width: Int, height: Int }
+
+fn open_ledger(save: Str, width: Int, height: Int) -> Screen {
+  tab = open_blank_tab()
+  tab.add_touch_screen()
+  tab.resize(width, height)
+  tab.store(:local, "week", save)
+  tab.visit("/")
+  wait(1s)
+  Screen { tab, width, height }
+}
+
+// How many pixels of a box's height are inside the window and each of these frames.
+fn Screen.in_sight(self, box: BoundingBox, frames: Str) -> F64 {
+  var top = max(box.y, 0.0), bottom = min(box.y + box.height, F64(@height))
+  for frame in @tab.bounding_boxes(css(frames)) {
+    top = max(top, frame.y)
+    bottom = min(bottom, frame.y + frame.height)
+  }
+
+  bottom - top
+}
+
+// Scrolls as a player would, with the pointer in the middle of the ledger, until the target's top
+// is at the top of the ledger or it will go no further.
+fn Screen.scroll_to(self, target: Str) {
+  @tab.scroll_by(
+    css(".ledger"),
+    0.0,
+    @tab.bounding_box(target).y - @tab.bounding_box(css(".ledger")).y,
+  )
+  wait(1s)
+}
+
+fn Screen.can_show(self, target: Str, frames: Str) -> Bool {
+  @scroll_to(target)
+  box = @tab.bounding_box(target)
+  @in_sight(box, frames) >= box.height - 1.0 and 0.0 <= box.x <= F64(@width) - box.width
+}
+
+// The entries fill half of the window, unless they all fit in less, and the last line can be seen.
+fn Screen.expect_readable(self, last_line: Str) {
+  @scroll_to(css(".pages"))
+  sections = @tab.bounding_boxes(css(".pages section"))
+  (first, last) = (sections[0], sections[sections.size - 1])
+  all = BoundingBox { ..first, height: last.y + last.height - first.y }
+  expect @in_sight(all, ".ledger, .pages") >= min(F64(@height) / 2.0, all.height - 1.0)
+  expect @can_show(css(last_line), ".ledger, .pages")
+}
+
+fn Screen.expect_all_in_reach(self) {
+  @expect_readable(".pages section:last-child :is(li:last-child, h3 + p)")
+  for button in read(@tab, ".ledger button") { expect @can_show(button, ".ledger") }
+  if @tab.is_visible("Read the old gardener’s way") {
+    expect @can_show("Read the old gardener’s way", ".ledger")
+    @tab.tap("Read the old gardener’s way")
+    @expect_readable("#way li:last-child")
+    for button in read(@tab, ".ledger button") { expect @can_show(button, ".ledger") }
+  }
+}
+
+test "on a phone held sideways, Friday's ledger and the way can be read, and each button tapped" {
+  set_time_limit(120s)
+  (width, height) = each((844, 340), (740, 280), (320, 280))
+  screen = open_ledger(well_played(1, Day.friday.dusk()), width, height)
+  screen.expect_all_in_reach()
+  for button in ["Live Friday again", "Play again", "Next village"] {
+    expect screen.can_show(button, ".ledger")
+    for tapped in [button, "Cancel"] { screen.tab.tap(tapped) }
+  }
+
+  screen.tab.tap("Look around")
+  expect screen.tab.count(css("dialog")) == 0
+}
