@@ -28,6 +28,11 @@ fn Screen.in_sight(self, box: BoundingBox, frames: Str) -> F64 {
   bottom - top
 }
 
+// How many of those pixels the row of buttons covers.
+fn Screen.behind_buttons(self, box: BoundingBox) -> F64 {
+  max(0.0, @in_sight(box, ".ledger, .pages, .ways-on"))
+}
+
 // Scrolls as a player would, with the pointer in the middle of the ledger, until the target's top
 // is at the top of the ledger or it will go no further.
 fn Screen.scroll_to(self, target: Str) {
@@ -51,8 +56,10 @@ fn Screen.expect_readable(self, last_line: Str) {
   sections = @tab.bounding_boxes(css(".pages section"))
   (first, last) = (sections[0], sections[sections.size - 1])
   all = BoundingBox { ..first, height: last.y + last.height - first.y }
-  expect @in_sight(all, ".ledger, .pages") >= min(F64(@height) / 2.0, all.height - 1.0)
+  expect @in_sight(all, ".ledger, .pages") - @behind_buttons(all)
+    >= min(F64(@height) / 2.0, all.height - 1.0)
   expect @can_show(css(last_line), ".ledger, .pages")
+  expect @behind_buttons(@tab.bounding_box(css(last_line))) == 0.0
 }
 
 fn Screen.expect_all_in_reach(self) {
@@ -63,6 +70,7 @@ fn Screen.expect_all_in_reach(self) {
     @tab.tap("Read the old gardener’s way")
     @expect_readable("#way li:last-child")
     for button in read(@tab, ".ledger button") { expect @can_show(button, ".ledger") }
+    @tab.tap("Back to the ledger")
   }
 }
 
@@ -78,4 +86,22 @@ test "on a phone held sideways, Friday's ledger and the way can be read, and eac
 
   screen.tab.tap("Look around")
   expect screen.tab.count(css("dialog")) == 0
+}
+
+test "in a window of any shape, a long ledger gets half of the height, and no button is lost" {
+  set_time_limit(240s)
+  day = each(Day.thursday, Day.friday)
+
+  // A dam at the end of a perfect day erases several favors.
+  dam = `,{"action":{"move_stone":[{"column":7,"row":8},{"column":4,"row":1}]},"at":`
+    + "{day.at(19)}}]"
+  save = well_played(1, day.dusk()).replace(`],"now"`, dam + `,"now"`)
+  tab = open_ledger(save, 1280, 800).tab
+  expect tab.count(css("#erased li")) >= 5
+  for width in [320, 480, 641, 1280] {
+    for height in [280, 400, 513, 620, 721, 1000] {
+      tab.resize(width, height)
+      Screen { tab, width, height }.expect_all_in_reach()
+    }
+  }
 }
