@@ -34,6 +34,8 @@ what happened. The Almanac has the laws of trees and water.
 - The plots stay where they are all week, unless you resize or scroll. For that, the page always runs
   on for a window's height below the pictures, even where it's blank.
 - Pointing at a request, tapping it or focusing it picks out its plots in both centuries.
+- In a window of at least 320 by 280, a ledger's entries or the old gardener's way can be scrolled into
+  half of its height, and every button reached. In a small one, the heading scrolls away with them.
 - A wish is granted if the thing exists at any time from the asking to the deadline, so planting
   ahead counts, and so does a deed that's begun in the last minute. After that, the person gives up.
 - An erased favor has no deadline, and can be restored on any day.
@@ -183,7 +185,7 @@ These are only tested:
 - That a tab moves the clock of no week but the one that it shows, that the board lags by one deed at
   most, that a deed is aimed in the village that's shown, and that it falls only on the marked plot.
 - That the plots never move, which is measured through a week at 46 widths from 320 to 1920, and in
-  four scrolled windows.
+  four scrolled windows. That a ledger can be read and its buttons reached, in 26 shapes of window.
 - That starting over stays in the same village, and that the ledger asks for the way at the real time.
 - All else that the page draws and does, including a perfect week played from start to finish.
 

@@ -54,3 +54,15 @@ li { display: flex; gap: 0.7rem; margin: 0; padding: 0.3rem 0; line-height: 1.35
   padding: 0.8rem 1.5rem;
   border-top: 1px solid var(--rule);
 }
+
+/* Where the heading and the buttons would leave the entries less than half of the window, they
+   scroll away too: first the heading, and then the buttons. */
+@media (max-width: 40rem), (max-height: 45rem) {
+  .ledger { display: block; overflow-y: auto }
+  .pages { overflow-y: visible }
+  .ways-on { position: sticky; bottom: 0; background: var(--sheet) }
+}
+
+@media (max-height: 32rem) {
+  .ways-on { position: static }
+}

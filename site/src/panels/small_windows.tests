@@ -33,13 +33,15 @@ fn Screen.behind_buttons(self, box: BoundingBox) -> F64 {
   max(0.0, @in_sight(box, ".ledger, .pages, .ways-on"))
 }
 
-// Scrolls as a player would, with the pointer in the middle of the ledger, until the target's top
-// is at the top of the ledger or it will go no further.
+// Turns the wheel over the entries, or over the ledger if they overflow it, until the target is at
+// the ledger's top or will go no further.
 fn Screen.scroll_to(self, target: Str) {
+  (ledger, pages) = (@tab.bounding_box(css(".ledger")), @tab.bounding_box(css(".pages")))
+  is_inside = ledger.y <= pages.y and pages.y + pages.height <= ledger.y + ledger.height
   @tab.scroll_by(
-    css(".ledger"),
+    css(if is_inside { ".pages" } else { ".ledger" }),
     0.0,
-    @tab.bounding_box(target).y - @tab.bounding_box(css(".ledger")).y,
+    @tab.bounding_box(target).y - ledger.y,
   )
   wait(1s)
 }
@@ -84,6 +86,7 @@ test "on a phone held sideways, Friday's ledger and the way can be read, and eac
     for tapped in [button, "Cancel"] { screen.tab.tap(tapped) }
   }
 
+  expect screen.can_show("Look around", ".ledger")
   screen.tab.tap("Look around")
   expect screen.tab.count(css("dialog")) == 0
 }
