@@ -33,3 +33,22 @@ test "the board lags within the week that the deed was done in, even if the tab 
   garden(tab, "Apple", ["C5"])
   expect read(tab, "#journal b").size == 3 and read(tab, "#board .blame") == []
 }
+
+test "a strike brings no news to a tab that was hidden during a ripple" {
+  set_time_limit(120s)
+  (first, second) = (open_paused(), open_paused())
+  garden(first, "Acorn", ["A4"])
+  wait(10s)
+  garden(first, "Fell", ["A4"])
+  wait(1s)
+  first.hide()
+  garden(second, "Apple", ["C8"])
+  wait(12s)
+  for button in [css("#journal li:first-child button"), "Strike it out"] { second.click(button) }
+  for is_shown in [false, true, true] {
+    if is_shown { first.show() }
+    expect read(first, ".toast") == [] and read(first, "#score") == ["♥ 0 of 15 wishes"]
+    expect read(first, ".is-erased h3") == ["Edith: shade at B3"]
+    wait(1s)
+  }
+}
