@@ -1,5 +1,5 @@
 import random
-import test_tabs { css, wait }
+import test_tabs { BrowserTab, css, wait }
 import ../player { garden, garden_and_watch, open_paused, read }
 
 with test_tabs
@@ -50,5 +50,45 @@ test "a strike brings no news to a tab that was hidden during a ripple" {
     expect read(first, ".toast") == [] and read(first, "#score") == ["♥ 0 of 15 wishes"]
     expect read(first, ".is-erased h3") == ["Edith: shade at B3"]
     wait(1s)
+  }
+}
+
+// Grants, erases or restores Edith's or Pip's favor.
+fn meddle(tab: BrowserTab, edit dice: random.Rng) {
+  plot = ["A4", "A4", "B9"][dice.below(3)]
+  tool = match tab.attribute(css("#plot-{plot}"), "aria-label") {
+    some(label) if label.ends_with("grass") => "Acorn"
+    some("B9, oak") => "Prune"
+    else => "Fell"
+  }
+
+  garden(tab, tool, [plot])
+}
+
+test "whatever a tab was doing, a strike brings it no notice, and shows it how things stand" {
+  set_time_limit(120s)
+  var dice = random.new(each(0..12))
+  (watcher, striker) = (open_paused(), open_paused())
+  for _ in 0..3 {
+    watcher.show()
+    meddle(watcher, edit dice)
+    wait([0s, 1s, 5s][dice.below(3)])
+    if dice.below(4) > 0 { watcher.hide() }
+    later_deeds = dice.below(3)
+    for _ in 0..later_deeds { meddle(striker, edit dice) }
+    for _ in 0..max(later_deeds, 1) {
+      wait(10s)
+      for button in [css("#journal li:first-child button"), "Strike it out"] {
+        striker.click(button)
+      }
+
+      expect read(watcher, ".toast") == []
+      expect read(watcher, "#score, #board") == read(striker, "#score, #board")
+    }
+
+    watcher.show()
+    wait(4s)
+    expect read(watcher, ".toast") == []
+    expect read(watcher, "#score, #board") == read(striker, "#score, #board")
   }
 }
