@@ -62,7 +62,8 @@ what happened. The Almanac has the laws of trees and water.
 - Both centuries show the result at once. In the tab that struck, the later view goes to 2027, a
   stone in hand is put back, and one notice says what was struck.
 - No tab announces what a strike granted, restored or erased, or who gave up because of it. If it
-  cuts a ripple short, that deed's news is left to the board too.
+  cuts a ripple short, that deed's news is left to the board too. Every tab's board and score show how
+  things stand, even if it was hidden during a ripple.
 - A yes is judged by the week as it is by then. Nothing changes, and a message says why, if dusk has
   fallen, a later deed needs this one, or another tab has left the village, begun another day or
   removed the deed.

@@ -16,7 +16,7 @@ data OldNews { requests: List<Request>, village: VillageNumber, deeds: List<Deed
 
 var old_news: OldNews? = none
 
-pub live is_traveling = @old_news is not none
+pub live is_traveling = travel.running
 
 // The present doesn't hear of a deed until its ripple gets there, or the deeds change again. Old
 // requests that outlived their deeds would blame whichever had taken their places.
@@ -32,6 +32,14 @@ pub live deeds: List<Deed> = if @lag is none {
   game.deeds
 } else {
   game.deeds[..game.deeds.size - 1]
+}
+
+// A hidden tab's ripple can wait for ever, and a strike can bring the same deeds back. So once the
+// present has caught up, it mustn't be able to fall behind again.
+task forget_old_news {
+  run while @old_news is not none and @lag is none
+
+  @old_news = none
 }
 
 pub live village = if @year == century {
