@@ -118,12 +118,12 @@ words/story.stet, words/strikes.stet and app.stet.
    standing as above. An evening's ledger has each of that day's grants, erasures, restorations and
    missed deadlines, once and in order of time, and nothing else.
 5. **An erased favor has real reasons.** They're exactly what the thing had just before the deed that's
-   named, and lacks after all the deeds that it's given, on every plot where it stood: its stone, its
-   grass, its sun, its water, a dry bank or its trees. There's always at least one. Each gets its
-   sentence, and nothing else does. They go unsaid only while all that it lacks is a stone that the
-   deed carried off, a tree that it felled and that nothing has replaced, or a tree that it pruned.
-   What the sentences say, including what became of a lost tree, is only tested. So is giving the
-   board every deed that it has heard of, and a ledger just those until the erasure.
+   named and lacks now, on every plot where it stood: its stone, its grass, its sun, its water, a dry
+   bank or its trees. There's always at least one. Each gets its sentence, and nothing else does. They
+   go unsaid only while all that it lacks is a stone that the deed carried off, a tree that it felled
+   where none now stands in 1927, or a tree that it pruned. What the sentences say, including what
+   became of a lost tree, is only tested. So is the choice of "now", which for the board is after the
+   last deed that it has heard of, and for a ledger is just after the erasure.
 6. **A week holds only deeds that could have been done.** Each was allowed on its village's land after
    those before it, and had its hour or the rest of its day. A deed is refused exactly when it was
    aimed in another village, it's dark or its plots don't suit it. Acting adds just that deed to the

@@ -3,7 +3,7 @@
 import ./action { Action }
 import ./founding { VillageNumber }
 import ./growth { Event }
-import ./replay { Outcome, present_after, replay }
+import ./replay { Outcome, past_after, present_after, replay }
 import ./spot { Spot }
 import ./tree { Tree }
 
@@ -16,6 +16,7 @@ pub fn Change.new(number: VillageNumber, actions: [Action], deed: Int) -> Change
   claim result.before.village == present_after(number, actions[..deed])
   claim result.just_after.village == present_after(number, actions[..deed + 1])
   claim result.after.village == present_after(number, actions)
+  claim result.after.past == past_after(number, actions)
 
   just_after = replay(number, actions[..deed + 1])
   Change {
