@@ -6,7 +6,7 @@ move stones in the past, and a ripple carries each deed through a hundred years 
 jays and windfall. The easy answer to one wish often erases another. Each evening's ledger lists
 both. There are a hundred villages, and in each all fifteen can be granted without erasing any.
 
-It's written in Stet, whose pages are experimental. It has been tried only in Chromium.
+It's written in Stet.
 
     stet run --watch    # serves it at http://127.0.0.1:8080, and needs Node 22.15 or later
     stet test           # runs the tests
@@ -31,8 +31,7 @@ what happened. The Almanac has the laws of trees and water.
 - The board names the deed that erased a favor. Its reasons are what the thing had just before that
   deed and lacks now, and go unsaid only while naming the deed tells it all. A ledger keeps the reasons
   of that moment.
-- The plots stay where they are all week, unless you resize or scroll. For that, the page always runs
-  on for a window's height below the pictures, even where it's blank.
+- The plots stay where they are all week, unless you resize or scroll.
 - Pointing at a request, tapping it or focusing it picks out its plots in both centuries.
 - In a window of at least 320 by 280, a ledger's entries or the old gardener's way can be scrolled into
   half of its height, and every button reached. In a small one, the heading scrolls away with them.
@@ -93,14 +92,12 @@ what happened. The Almanac has the laws of trees and water.
   a day again do nothing if another tab has changed the week since they were chosen.
 - A save that's damaged, or that couldn't have been played, gives a new week in village 1 and a
   notice, and is put aside under the key "week.unread".
-- It's the browser's plain storage. A browser that's killed can lose its last minute of play, and if
-  two windows save within a few milliseconds, one's deed can be lost.
 
 ## The rules that it keeps
 
 These are proved for every village, so long as the code doesn't panic or hang. The proofs cover the
 week and what's worked out from it. Drawing it, announcing it and saving it are only tested, and
-"Saves" says how a deed can be lost. The claims are in site/src/rules, except for a few in
+"Known limits" says how a deed can be lost. The claims are in site/src/rules, except for a few in
 words/story.stet, words/strikes.stet and app.stet.
 
 1. **The present is recomputed from the ordered list of deeds.** Every present that a wish is judged
@@ -138,9 +135,7 @@ words/story.stet, words/strikes.stet and app.stet.
    week, was chosen in its village, is today's, dusk hasn't fallen, and every other deed is still
    allowed without it. The others keep their order and times, the clock and the village stay, and a
    refusal changes nothing. Earlier days keep their deeds, and their ledgers keep their entries. It
-   happens only after a yes to a question that has that deed's description and time in it. A deed is
-   known by its village, its time and what was done. So if another tab starts over and does the very
-   same deed, the yes strikes that one.
+   happens only after a yes to a question that has that deed's description and time in it.
 
 The claims have their own definitions of "exists" (`Need.exists`), "in time" (`History.was_seen`) and
 "allowed" (`Action.is_allowed`), and the code is proved to agree with them. Keep those apart from it.
@@ -163,8 +158,8 @@ These are only tested:
 - The rest of what "The villages" says about land and wishes, in each of the hundred. Outside village
   1, pleas are searched for buildings and for words of time, and each answer is compared with its hint.
 - That each bank that a log's hint allows grants the wish, in each of the hundred, if the old gardener's
-  way has been followed until then. The exceptions are one bank each in villages 64, 73, 87 and 100,
-  where an old poplar crushes the sapling and the journal says so. Also that a fall is said to have
+  way has been followed until then. The exceptions are in "Known limits".
+  Also that a fall is said to have
   left no log just when it didn't, and with a true cause.
 - What a year of growth does, and that it never panics. In random gardens, each year's events are
   compared with what changed. It's proved that a tree's ailment is real, and that it has one whenever
@@ -189,6 +184,22 @@ These are only tested:
   four scrolled windows. That a ledger can be read and its buttons reached, in 26 shapes of window.
 - That starting over stays in the same village, and that the ledger asks for the way at the real time.
 - All else that the page draws and does, including a perfect week played from start to finish.
+
+## Known limits
+
+- Stet's pages are experimental, and the game has been tried only in Chromium.
+- The week is kept in the browser's plain storage. A browser that's killed can lose its last minute of
+  play, and if two windows save within a few milliseconds, one's deed can be lost.
+- A yes to "Start over" wipes whichever week is saved by then, even another tab's in another village.
+- A strike knows a deed by its village, its time and what was done. So if another tab starts over and
+  does the very same deed, the yes strikes that one.
+- A deed that's begun at 19:00 or later can't be struck, since it brings dusk.
+- Living a day again can announce an older erasure as news.
+- A notice can cover the masthead's buttons for a few seconds, including "Pause" on a phone.
+- To keep the plots still, the page always runs on for a window's height below the pictures, even
+  where it's blank.
+- In villages 64, 73, 87 and 100, one bank that a log's hint allows gives no log, because an old poplar
+  crushes the sapling. The journal says so.
 
 ## The code
 
