@@ -1,6 +1,6 @@
 import json
 import test_tabs { css, open_tab, wait }
-import ./player { garden, open_paused, read, stored_week }
+import ./player { garden, open_paused, read, store_week, stored_week }
 import ./rules/action { Action }
 import ./rules/founding { VillageNumber }
 import ./rules/spot { all_spots, at }
@@ -70,7 +70,7 @@ test "the longest possible week loads, and takes its last deed" {
 
   // Village 70's wishes take the longest to make up.
   week = busiest_week(each(1, 70))
-  tab.store(:local, "week", json.encode(week))
+  store_week(tab, week)
   garden(tab, "Fell", [if week.village == 1 { "B9" } else { week.deeds[0].action.spot().name() }])
   expect read(tab, "#journal b").size == 60
 }
@@ -79,7 +79,7 @@ test "the first of Friday's deeds can be struck from the longest week" {
   set_time_limit(120s)
   tab = open_paused()
   week = busiest_week(70)
-  tab.store(:local, "week", json.encode(week))
+  store_week(tab, week)
   expect tab.count(css("#journal button")) == 11
   tab.click(css("#journal li:nth-child(11) button"))
   tab.click("Strike it out")

@@ -2,9 +2,7 @@
 import json
 import test_tabs { BrowserTab, css, open_tab, wait }
 import ./rules/action { Action }
-import ./rules/clock { Day }
-import ./rules/founding { VillageNumber }
-import ./rules/puzzle { Puzzle }
+import ./rules/clock { Time }
 import ./rules/spot { at }
 import ./rules/week { Week }
 import ./words/tools { Tool }
@@ -47,15 +45,20 @@ pub fn marks(tab: BrowserTab, selector: Str, plot: Str) -> Bool {
   tab.count(css("{selector}[x='{x}'][y='{y}']")) == 1
 }
 
-// A save in which the old gardener's way has been followed until this minute.
-pub fn well_played(village: VillageNumber, now: Int) -> Text {
-  way = Puzzle(village).way_at(Day.friday.dusk()) else panic("it's Friday evening")
-  deeds = way.map(step => step.deed).filter(deed => deed.at < now)
-  `{"village":` + "{village}" + `,"deeds":` + json.encode(deeds) + `,"now":` + "{now}}"
+// Saves a week as another tab would. A tab that's frozen doesn't hear of it.
+pub fn store_week(tab: BrowserTab, week: Week, is_heard: Bool = true) {
+  tab.store(:local, "week", json.encode(week), is_heard: is_heard)
 }
 
 pub fn stored_week(tab: BrowserTab) -> Week? {
   json.try_decode<Week>(try tab.stored(:local, "week"))
+}
+
+// The week that's saved, once its clock has run on to this time.
+pub fn stored_week_at(tab: BrowserTab, now: Time) -> Week {
+  var week = stored_week(tab) else panic("nothing is saved")
+  week.wait_until(now)
+  week
 }
 
 pub fn ask_for_village(tab: BrowserTab, typed: Str) {

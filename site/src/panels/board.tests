@@ -1,5 +1,9 @@
 import test_tabs { css, wait }
-import ../player { garden, garden_and_watch, open_paused, read, rest_until_evening, shows }
+import ../player {
+  garden, garden_and_watch, open_paused, read, rest_until_evening, shows, store_week,
+}
+import ../rules/clock { Day }
+import ../rules/fixtures { idle_week }
 
 with test_tabs
 
@@ -30,7 +34,7 @@ test "a favor lasts only as long as the thing does, and its notice names the dee
 
 test "a deadline turns red for its last two hours, and then the wish is gone for good" {
   tab = open_paused()
-  tab.store(:local, "week", `{"deeds":[],"now":2220}`)
+  store_week(tab, idle_week(Day.tuesday.at(13)))
   expect read(tab, "#past .clock p") == ["Tuesday 13:00"]
   expect read(tab, ".due") == ["by 16:00", "by 20:00", "by 20:00"] and read(tab, ".soon").is_empty()
   garden_and_watch(tab, "Apple", ["C5"])
@@ -65,7 +69,7 @@ test "the next day, an erased favor still names its own deed, below those who ar
 test "the reasons follow the village, behind any ripple, and the ledger keeps the first ones" {
   set_time_limit(120s)
   tab = open_paused()
-  tab.store(:local, "week", `{"deeds":[],"now":2220}`)
+  store_week(tab, idle_week(Day.tuesday.at(13)))
   garden(tab, "Stone", ["D7", "C1"])
   garden(tab, "Willow", ["D2"])
   garden_and_watch(tab, "Acorn", ["B2"])

@@ -1,8 +1,9 @@
-import json
 import test_tabs { BrowserTab, css, wait }
 import ../player {
-  garden, garden_and_watch, open_paused, read, rest_until_evening, stored_week, well_played,
+  garden, garden_and_watch, open_paused, read, rest_until_evening, store_week, stored_week_at,
 }
+import ../rules/clock { Day, Time }
+import ../rules/fixtures { idle_week, well_played }
 
 with test_tabs
 
@@ -34,7 +35,7 @@ test "a deed that erases two favors gets one notice, and so does one that restor
 test "damming the brook at the end of a perfect week gets one notice, which names everyone" {
   set_time_limit(120s)
   tab = open_paused()
-  tab.store(:local, "week", well_played(1, 6700))
+  store_week(tab, well_played(1, Day.friday.at(15) + 40))
   tab.reload()
   garden_and_watch(tab, "Stone", ["H9", "E2"])
   losers = read(tab, ".notice.is-erased h3")
@@ -42,13 +43,12 @@ test "damming the brook at the end of a perfect week gets one notice, which name
   expect losers.all(heading => tab.has_text(css(".toast"), "{heading.cut(':').0}’s"))
 }
 
-// What another tab would save if it struck the newest deed at this minute.
-fn save_after_strike(tab: BrowserTab, now: Int) -> Text {
-  var week = stored_week(tab) else panic("nothing is saved")
-  week.wait_until(now)
+// What another tab would save if it struck the newest deed at this time.
+fn week_after_strike(tab: BrowserTab, now: Time) -> Week {
+  var week = stored_week_at(tab, now)
   newest = copy week.deeds[week.deeds.size - 1]
   expect week.strike(week.village, newest) is none
-  json.encode(week)
+  week
 }
 
 test "a tab that follows a strike announces nothing of it, and goes on to announce the next deed" {
@@ -57,7 +57,7 @@ test "a tab that follows a strike announces nothing of it, and goes on to announ
   garden(tab, "Acorn", ["A4"])
   garden_and_watch(tab, tool, [plot])
   wait(10s)
-  tab.store(:local, "week", save_after_strike(tab, 600))
+  store_week(tab, week_after_strike(tab, Day.monday.at(10)))
   expect read(tab, ".favors li") == ["Edith ♥"] and tab.count(css(".toast")) == 0
   garden_and_watch(tab, "Fell", ["A4"])
   expect tab.is_visible("Edith’s favor was erased when you felled the tree at A4.")
@@ -65,11 +65,11 @@ test "a tab that follows a strike announces nothing of it, and goes on to announ
 
 test "a tab that hears late of a strike doesn't say that its victim gave up" {
   tab = open_paused()
-  tab.store(:local, "week", `{"deeds":[],"now":1920}`)
+  store_week(tab, idle_week(Day.tuesday.at(8)))
   garden(tab, "Apple", ["C5"])
   garden_and_watch(tab, "Prune", ["C5"])
   wait(10s)
-  tab.store(:local, "week", save_after_strike(tab, 2460))
+  store_week(tab, week_after_strike(tab, Day.tuesday.at(17)))
   expect read(tab, ".favors li").has("Amara gave up") and tab.count(css(".toast")) == 0
 }
 
@@ -78,7 +78,7 @@ test "a tab that missed a strike announces its own next deed, and only that" {
   garden(tab, "Acorn", ["A4", "B9"])
   garden_and_watch(tab, "Fell", ["A4"])
   wait(10s)
-  tab.store(:local, "week", save_after_strike(tab, 660), is_heard: false)
+  store_week(tab, week_after_strike(tab, Day.monday.at(11)), is_heard: false)
   garden(tab, "Prune", ["B9"])
   wait(4s)
   expect read(tab, ".favors li") == ["Edith ♥", "Pip ♥"] and tab.count(css(".toast")) == 1

@@ -1,6 +1,7 @@
-import test_tabs { BrowserTab, css, open_tab, wait }
-import ../player { garden, open_paused, perform, read, rest_until_evening, shows }
+import test_tabs { css, open_tab, wait }
+import ../player { garden, open_paused, perform, read, rest_until_evening, shows, store_week }
 import ../rules/clock { day_of }
+import ../rules/fixtures { idle_week }
 import ../rules/wishes { answer_to, first_wishes }
 
 with test_tabs
@@ -109,7 +110,7 @@ test "a poor week gets a poor verdict, and can be played again" {
 
 test "dusk doesn't bury the question about starting over" {
   tab = open_tab("/")
-  tab.store(:local, "week", `{"deeds":[],"now":1195}`)
+  store_week(tab, idle_week(Day.monday.at(19) + 55))
   tab.click("Start over")
   wait(10s)
   tab.click("Cancel")
@@ -120,11 +121,11 @@ test "however the evening comes, its ledger waits for any dialog that's open" {
   (opener, closer) =
     each(("Start over", "Cancel"), ("Almanac", "Close"), ("Village 1", "Stay here"))
   tab = open_paused()
-  tab.store(:local, "week", `{"deeds":[],"now":1195}`)
+  store_week(tab, idle_week(Day.monday.at(19) + 55))
   is_by_last_deed = each(true, false)
   if is_by_last_deed { garden(tab, "Acorn", ["A4"]) }
   tab.click(opener)
-  if not is_by_last_deed { tab.store(:local, "week", `{"deeds":[],"now":1200}`) }
+  if not is_by_last_deed { store_week(tab, idle_week(Day.monday.dusk())) }
   wait(10s)
   expect read(tab, "#past .clock b") == ["20:00"] and tab.count(css("dialog")) == 1
   tab.click(closer)

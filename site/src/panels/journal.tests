@@ -1,5 +1,9 @@
 import test_tabs { css, wait }
-import ../player { garden, garden_and_watch, go_to, open_paused, read, rest_until_evening }
+import ../player {
+  garden, garden_and_watch, go_to, open_paused, read, rest_until_evening, store_week,
+}
+import ../rules/clock { Day }
+import ../rules/fixtures { idle_week }
 
 with test_tabs
 
@@ -40,7 +44,7 @@ test "when a second deed cuts a ripple short, the news blames the guilty one" {
 
 test "someone who gives up is announced at once, and the evening says when it was" {
   tab = open_paused()
-  tab.store(:local, "week", `{"deeds":[],"now":2340}`)
+  store_week(tab, idle_week(Day.tuesday.at(15)))
   tab.reload()
   garden_and_watch(tab, "Acorn", ["A4"])
   expect tab.is_visible("Amara gave up waiting.")

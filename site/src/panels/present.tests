@@ -1,5 +1,7 @@
 import test_tabs { css, wait }
-import ../player { garden, garden_and_watch, marks, open_paused, read, shows }
+import ../player { garden, garden_and_watch, marks, open_paused, read, shows, store_week }
+import ../rules/clock { Day }
+import ../rules/fixtures { idle_week }
 
 with test_tabs
 
@@ -50,7 +52,7 @@ test "shade and water are drawn where they really are" {
 
 test "the score and the evening wait for the last ripple" {
   tab = open_paused()
-  tab.store(:local, "week", `{"deeds":[],"now":1080}`)
+  store_week(tab, idle_week(Day.monday.at(18)))
   garden(tab, "Acorn", ["B9", "A4"])
   expect read(tab, "#score") == ["♥ 0 of 15 wishes"] and read(tab, "#tally").is_empty()
   wait(5s)

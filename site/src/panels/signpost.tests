@@ -1,5 +1,7 @@
 import test_tabs { BrowserTab, css, open_tab, wait }
-import ../player { ask_for_village, go_to, open_paused, read, rest_until_evening }
+import ../player { ask_for_village, go_to, open_paused, read, rest_until_evening, store_week }
+import ../rules/clock { Day }
+import ../rules/fixtures { idle_week }
 import ../rules/founding { VillageNumber, untouched_village }
 import ../rules/spot { all_spots }
 import ../words/deeds { describe_plot }
@@ -70,8 +72,8 @@ test "Friday's ledger goes on to the next village after a yes, and from 100 to 1
   set_time_limit(120s)
   (village, next): (VillageNumber, VillageNumber) = each((1, 2), (100, 1))
   tab = open_paused()
-  save = `{"deeds":[],"now":6960,"village":` + "{village}}"
-  tab.store(:local, "week", save)
+  store_week(tab, idle_week(Day.friday.dusk(), village: village))
+  save = tab.stored(:local, "week")
   for button in ["Next village", "Cancel"] { tab.click(button) }
   expect tab.stored(:local, "week") == save
   for button in ["Next village", "Go to village {next}"] { tab.click(button) }
@@ -88,7 +90,7 @@ test "typing a number doesn't change the tool" {
 
 test "dusk doesn't bury the question about leaving" {
   tab = open_tab("/")
-  tab.store(:local, "week", `{"deeds":[],"now":1195}`)
+  store_week(tab, idle_week(Day.monday.at(19) + 55))
   tab.click("Village 1")
   wait(10s)
   tab.type("Village number", "2")

@@ -1,17 +1,20 @@
 // Whether a ledger can be read, and its buttons tapped, however little room there is.
 import test_tabs { BoundingBox, BrowserTab, css, open_blank_tab, wait }
-import ../player { read, well_played }
+import ../player { read, store_week }
 import ../rules/clock { Day }
+import ../rules/fixtures { well_played }
+import ../rules/spot { at }
+import ../rules/week { Week }
 
 with test_tabs
 
 type Screen { tab: BrowserTab, width: Int, height: Int }
 
-fn open_ledger(save: Str, width: Int, height: Int) -> Screen {
+fn open_ledger(week: Week, width: Int, height: Int) -> Screen {
   tab = open_blank_tab()
   tab.add_touch_screen()
   tab.resize(width, height)
-  tab.store(:local, "week", save)
+  store_week(tab, week)
   tab.visit("/")
   wait(1s)
   Screen { tab, width, height }
@@ -96,10 +99,9 @@ test "in a window of any shape, a long ledger gets half of the height, and no bu
   day = each(Day.thursday, Day.friday)
 
   // A dam at the end of a perfect day erases several favors.
-  dam = `,{"action":{"move_stone":[{"column":7,"row":8},{"column":4,"row":1}]},"at":`
-    + "{day.at(19)}}]"
-  save = well_played(1, day.dusk()).replace(`],"now"`, dam + `,"now"`)
-  tab = open_ledger(save, 1280, 800).tab
+  var week = well_played(1, day.at(19))
+  expect week.act(1, :move_stone(at("H9"), at("E2"))) is none
+  tab = open_ledger(week, 1280, 800).tab
   expect tab.count(css("#erased li")) >= 5
   for width in [320, 480, 641, 1280] {
     for height in [280, 400, 513, 620, 721, 1000] {

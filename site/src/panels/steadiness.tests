@@ -1,13 +1,15 @@
 // Whether the plots stay under the pointer, whatever else on the page changes.
 import test_tabs { BoundingBox, BrowserTab, css, open_blank_tab, open_tab, wait }
-import ../player { read, well_played }
+import ../player { read, store_week }
+import ../rules/clock { Day, Time }
+import ../rules/fixtures { idle_week, well_played }
 
 with test_tabs
 
 test "a click just after noon falls on the plot that was aimed at just before" {
   tab = open_tab("/")
   tab.resize(1024, 768)
-  tab.store(:local, "week", `{"deeds":[],"now":717}`)
+  store_week(tab, idle_week(Day.monday.at(11) + 57))
   tab.hover(css("#plot-C5"))
   aimed_at = tab.bounding_box(css("#plot-C5"))
   wait(4.5s)
@@ -27,14 +29,12 @@ fn open_on_a_plot(is_touch: Bool) -> BrowserTab {
   tab
 }
 
-fn set_clock(tab: BrowserTab, now: Int) {
-  tab.store(:local, "week", `{"deeds":[],"now":` + "{now}}")
-}
+fn set_clock(tab: BrowserTab, now: Time) { store_week(tab, idle_week(now)) }
 
 // Goes through a week with every label that the masthead has, and with the board and the journal
 // both long and short. It gardens by keys, since a click would scroll to its target.
 fn live_a_week(tab: BrowserTab, look: fn()) {
-  for now in [11 * 60, 12 * 60] {
+  for now in [Day.monday.at(11), Day.monday.at(12)] {
     set_clock(tab, now)
     for _ in 0..2 {
       tab.press("p")
@@ -43,7 +43,7 @@ fn live_a_week(tab: BrowserTab, look: fn()) {
   }
 
   // Edith's oak is planted and felled by turns, and the last ripple runs on after dusk.
-  set_clock(tab, 17 * 60)
+  set_clock(tab, Day.monday.at(17))
   for tool in ["1", "6", "1"] {
     for key in [tool, "enter"] { tab.press(key) }
     look()
@@ -54,10 +54,10 @@ fn live_a_week(tab: BrowserTab, look: fn()) {
   expect read(tab, "#journal .effect").size == 3
   tab.click("Begin Tuesday")
   look()
-  tab.store(:local, "week", well_played(1, 6700))
+  store_week(tab, well_played(1, Day.friday.at(15) + 40))
   expect read(tab, "#score") == ["♥ 15 of 15 wishes"]
   look()
-  set_clock(tab, 8 * 60)
+  set_clock(tab, Day.monday.at(8))
   look()
 }
 
@@ -90,7 +90,7 @@ test "however far the page is scrolled with a plot in sight, the plots stay ther
   tab.resize(width, height)
 
   // The page is at its longest with three people waiting.
-  set_clock(tab, 12 * 60)
+  set_clock(tab, Day.monday.at(12))
   tab.scroll_by(css("h1"), 0.0, tab.bounding_box(css(each("#plot-C5", "#plot-I9"))).y)
   wait(1s)
   first = tab.bounding_box(css("#plot-C5"))

@@ -1,9 +1,13 @@
+// The wishes, deeds and weeks that the tests share.
 import random
 import ./action { Action }
+import ./clock { Day, Time }
 import ./founding { VillageNumber, untouched_village }
-import ./spot { Spot, all_spots }
+import ./puzzle { Puzzle, Step }
+import ./spot { Spot, all_spots, at }
 import ./tree { Species }
 import ./village { Village }
+import ./week { Week }
 import ./wishes { Wish, first_wishes }
 
 pub fn wish_of(asker: Str) -> Wish {
@@ -35,4 +39,44 @@ pub fn random_deeds(edit dice: random.Rng, number: VillageNumber, count: Int) ->
   }
 
   actions
+}
+
+pub fn old_gardeners_way(puzzle: Puzzle) -> List<Step> {
+  puzzle.way_at(Day.friday.dusk()) else panic("it's Friday evening")
+}
+
+pub fn rest_until(edit week: Week, time: Int) {
+  while week.now < time {
+    week.sleep()
+    week.wait_until(time)
+  }
+}
+
+// Nothing has been done by this time.
+pub fn idle_week(now: Time, village: VillageNumber = 1) -> Week {
+  var week = Week(village)
+  rest_until(edit week, now)
+  week
+}
+
+// An acorn was planted on Monday at 08:00, and nothing has been done since.
+pub fn week_with_acorn(plot: Str, now: Time) -> Week {
+  var week = Week(1)
+  expect week.act(1, :plant(:oak, at(plot))) is none
+  rest_until(edit week, now)
+  week
+}
+
+// The old gardener's way has been followed until this time.
+pub fn well_played(village: VillageNumber, now: Time) -> Week { follow_way(Puzzle(village), now) }
+
+pub fn follow_way(puzzle: Puzzle, until: Time) -> Week {
+  var week = Week(puzzle.village)
+  for step in old_gardeners_way(puzzle).filter(step => step.deed.at < until) {
+    rest_until(edit week, step.deed.at)
+    expect week.act(week.village, step.deed.action) is none
+  }
+
+  rest_until(edit week, until)
+  week
 }

@@ -1,5 +1,6 @@
 import random
 import ./action { Action }
+import ./fixtures { old_gardeners_way }
 import ./founding { VillageNumber }
 import ./puzzle { Puzzle }
 import ./replay { present_after }
@@ -42,7 +43,7 @@ fn Witness.spend_hour(edit self, action: Action) {
 // Half of the deeds help with today's wishes and half are mischief, since deeds that are wholly
 // random would seldom grant anything.
 fn pick(edit dice: random.Rng, puzzle: Puzzle, day: Day) -> Action {
-  way = puzzle.way_at(Day.friday.dusk()) else panic("it's Friday evening")
+  way = old_gardeners_way(puzzle)
   today = way.filter(step => day_of(step.deed.at) == day).map(step => step.deed.action)
   so_far = way.filter(step => step.deed.at < day.dusk()).map(step => step.deed.action)
   earlier = so_far[dice.below(so_far.size)]

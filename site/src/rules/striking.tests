@@ -1,7 +1,7 @@
 import random
 import ./action { Action }
 import ./clock { Day, day_of }
-import ./fixtures { deeds_on }
+import ./fixtures { deeds_on, follow_way, rest_until }
 import ./founding { VillageNumber }
 import ./history { History }
 import ./ledger { ledger }
@@ -56,13 +56,6 @@ test "a deed can be struck in its own village, until the last minute of its own 
   expect week.strike(1, deed) == :earlier_day and week.deeds == [deed]
 }
 
-fn rest_until(edit week: Week, time: Int) {
-  while week.now < time {
-    week.sleep()
-    week.wait_until(time)
-  }
-}
-
 // A slow, plain model: the week is played again from Monday, with a rest in place of one deed.
 // Returns none if another deed is then refused.
 fn rested_through(played: Week, skipped: Deed) -> Week? {
@@ -79,15 +72,7 @@ fn rested_through(played: Week, skipped: Deed) -> Week? {
 // Follows the old gardener's way until some afternoon. Then it meddles where that has just worked,
 // so that deeds often need each other.
 fn meddled_week(edit dice: random.Rng, puzzle: Puzzle) -> Week {
-  way = puzzle.way_at(Day.friday.dusk()) else panic("it's Friday evening")
-  until = Day.all[dice.below(5)].at(12) + dice.below(120)
-  var week = Week(puzzle.village)
-  for step in way.filter(step => step.deed.at < until) {
-    rest_until(edit week, step.deed.at)
-    expect week.act(week.village, step.deed.action) is none
-  }
-
-  rest_until(edit week, until)
+  var week = follow_way(puzzle, Day.all[dice.below(5)].at(12) + dice.below(120))
   for _ in 0..4 {
     spot = week.deeds[max(0, week.deeds.size - 1 - dice.below(3))].action.spot()
     choices = deeds_on(spot, past_after(week.village, actions_of(week.deeds)))

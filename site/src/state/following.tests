@@ -1,6 +1,8 @@
 // What a tab does when another one changes village.
 import test_tabs { css, open_blank_tab, wait }
-import ../player { garden, go_to, open_paused, read, stored_week, well_played }
+import ../player { garden, go_to, open_paused, read, store_week, stored_week }
+import ../rules/clock { Day }
+import ../rules/fixtures { well_played }
 import ../rules/founding { VillageNumber, untouched_village }
 import ../rules/spot { at }
 import ../rules/week { Week }
@@ -30,7 +32,7 @@ test "two tabs follow each other from village to village" {
 test "a tab follows to another village with no stone in hand, and no plot marked" {
   tab = open_paused()
   garden(tab, "Stone", ["H9"])
-  tab.store(:local, "week", well_played(lookalike(["H9"]), 480))
+  store_week(tab, Week(lookalike(["H9"])))
   expect tab.count(css(".lifted, .carried, .cursor")) == 0
 }
 
@@ -41,7 +43,7 @@ test "a deed that was aimed in one village doesn't fall in another, even where i
   tab = open_paused()
   garden(tab, "Stone", ["H9"])
   if tool != "Stone" { tab.click(tool) }
-  tab.store(:local, "week", well_played(village, 480), is_heard: false)
+  store_week(tab, Week(village), is_heard: false)
   tab.double_click(css("#plot-{plot}"))
   expect stored_week(tab) == Week(village) and tab.count(css(".lifted, .stale")) == 0
   expect read(tab, "#advice") == ["Another tab had already left that village, so nothing was done."]
@@ -52,7 +54,7 @@ test "a finger has to aim again in the new village" {
   tab.add_touch_screen()
   tab.visit("/")
   tab.tap(css("#plot-A4"))
-  tab.store(:local, "week", well_played(lookalike(["A4"]), 480))
+  store_week(tab, Week(lookalike(["A4"])))
   tab.tap(css("#plot-A4"))
   expect read(tab, "#journal b") == [] and read(tab, "#past .label") == ["A4 · tap again"]
 }
@@ -60,7 +62,7 @@ test "a finger has to aim again in the new village" {
 test "arriving in the middle of another village's week announces nothing, and ends a ripple" {
   tab = open_paused()
   garden(tab, "Acorn", ["A4"])
-  tab.store(:local, "week", well_played(2, 1920))
+  store_week(tab, well_played(2, Day.tuesday.at(8)))
   expect read(tab, "#present h2") == ["2027"] and read(tab, "#score") == ["♥ 3 of 15 wishes"]
   for _ in 0..2 {
     expect tab.count(css(".toast, .stale")) == 0
@@ -70,7 +72,7 @@ test "arriving in the middle of another village's week announces nothing, and en
 
 test "starting over stays in the saved week's village, whether or not the tab had heard of it" {
   tab = open_paused()
-  tab.store(:local, "week", well_played(2, 1920), is_heard: each(true, false))
+  store_week(tab, well_played(2, Day.tuesday.at(8)), is_heard: each(true, false))
   for button in ["Start over", "Back to Monday"] { tab.click(button) }
   expect stored_week(tab) == Week(2)
 }

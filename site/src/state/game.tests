@@ -1,8 +1,9 @@
-import json
 import test_tabs { open_tab, wait }
-import ../player { garden, garden_and_watch, open_paused, read, rest_until_evening }
-import ../rules/clock { Day, Time }
-import ../rules/spot { at }
+import ../player {
+  garden, garden_and_watch, open_paused, read, rest_until_evening, store_week, stored_week,
+}
+import ../rules/clock { Day }
+import ../rules/fixtures { idle_week, week_with_acorn }
 
 with test_tabs
 
@@ -21,22 +22,11 @@ test "a yes to living Monday again doesn't forget Tuesday's deeds" {
 
 test "a tab that missed the start of a new week doesn't run its Monday down" {
   tab = open_tab("/")
-  tab.store(:local, "week", `{"deeds":[],"now":2220}`)
+  store_week(tab, idle_week(Day.tuesday.at(13)))
   wait(1.5s)
-  tab.store(:local, "week", `{"deeds":[],"now":480}`, is_heard: false)
+  store_week(tab, idle_week(Day.monday.at(8)), is_heard: false)
   wait(3s)
   expect read(tab, "#past .clock p") == ["Monday 08:02"]
-}
-
-fn saved_week(acorn: Str, now: Time) -> Text {
-  var played = Week(1)
-  _ = played.act(1, :plant(:oak, at(acorn)))
-  while played.now < now {
-    played.sleep()
-    played.wait_until(now)
-  }
-
-  json.encode(played)
 }
 
 // Every way to move the clock without a deed, with an hour when it's offered.
@@ -52,21 +42,21 @@ test "a tab moves the clock of the week that it shows, and of no other" {
   set_time_limit(120s)
   (o_clock, buttons) = ways_to_pass_time[each(0..ways_to_pass_time.size)]
   time = Day.tuesday.at(o_clock)
-  shown = saved_week("A4", time)
+  shown = week_with_acorn("A4", time)
   newest = each(
     shown,
-    saved_week("B9", time),
-    saved_week("A4", Day.monday.at(9)),
-    saved_week("A4", Day.monday.dusk()),
-    saved_week("A4", Day.thursday.at(9)),
-    saved_week("A4", Day.thursday.dusk()),
+    week_with_acorn("B9", time),
+    week_with_acorn("A4", Day.monday.at(9)),
+    week_with_acorn("A4", Day.monday.dusk()),
+    week_with_acorn("A4", Day.thursday.at(9)),
+    week_with_acorn("A4", Day.thursday.dusk()),
   )
 
   tab = open_paused()
-  tab.store(:local, "week", shown)
-  tab.store(:local, "week", newest, is_heard: false)
+  store_week(tab, shown)
+  store_week(tab, newest, is_heard: false)
   for button in buttons { tab.click(button) }
   wait(1.5s)
-  was_changed = tab.stored(:local, "week") != newest
+  was_changed = stored_week(tab) != newest
   expect was_changed == (newest == shown)
 }

@@ -1,5 +1,5 @@
 import random
-import test_tabs { css, open_blank_tab, wait }
+import test_tabs { css, open_blank_tab }
 import ../player { open_paused, read }
 
 with test_tabs

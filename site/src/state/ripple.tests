@@ -1,6 +1,6 @@
 import random
 import test_tabs { BrowserTab, css, wait }
-import ../player { garden, garden_and_watch, open_paused, read }
+import ../player { garden, garden_and_watch, open_paused, read, store_week, stored_week }
 
 with test_tabs
 
@@ -25,11 +25,11 @@ test "at any pace, the board is behind by no more than the deed that's on its wa
 test "the board lags within the week that the deed was done in, even if the tab hadn't seen it" {
   tab = open_paused()
   garden_and_watch(tab, "Apple", ["B1", "C1"])
-  innocent_week = tab.stored(:local, "week") else ""
+  innocent_week = stored_week(tab) else panic("nothing is saved")
   tab.store(:local, "week", none)
   garden_and_watch(tab, "Acorn", ["A4"])
   garden_and_watch(tab, "Fell", ["A4"])
-  tab.store(:local, "week", innocent_week, is_heard: each(true, false))
+  store_week(tab, innocent_week, is_heard: each(true, false))
   garden(tab, "Apple", ["C5"])
   expect read(tab, "#journal b").size == 3 and read(tab, "#board .blame") == []
 }

@@ -1,10 +1,11 @@
 import test_tabs { BrowserTab, css, open_blank_tab, wait }
-import ../player { marks, open_paused, read }
+import ../player { marks, open_paused, read, store_week }
+import ../rules/clock { Day }
+import ../rules/fixtures { idle_week }
 import ../rules/spot { all_spots }
 
 with test_tabs
 
-const monday_noon = `{"deeds":[],"now":720}`
 const pips_plots = "B7 C7 B8 C8 B9 C9"
 
 // The plots that are picked out, which have to be the same in both centuries.
@@ -17,7 +18,7 @@ fn picked_plots(tab: BrowserTab) -> Text {
 
 test "pointing at a request or focusing it picks out its plots, and the later of the two wins" {
   tab = open_paused()
-  tab.store(:local, "week", monday_noon)
+  store_week(tab, idle_week(Day.monday.at(12)))
   expect picked_plots(tab) == ""
   tab.hover(css(".notice:nth-child(2)"))
   expect picked_plots(tab) == pips_plots and read(tab, "#past .bubble") == ["Pip"]
@@ -35,7 +36,7 @@ test "a tapped request stays picked out after the finger has lifted" {
   tab = open_blank_tab()
   tab.add_touch_screen()
   tab.visit("/")
-  tab.store(:local, "week", monday_noon)
+  store_week(tab, idle_week(Day.monday.at(12)))
   tab.tap(css(".notice:nth-child(2)"))
   expect picked_plots(tab) == pips_plots
   tab.tap(css("h1"))

@@ -1,8 +1,10 @@
-import json
 import test_tabs { BrowserTab, css, open_blank_tab, wait }
 import ../player {
-  garden, garden_and_watch, go_to, open_paused, read, rest_until_evening, shows, stored_week,
+  garden, garden_and_watch, go_to, open_paused, read, rest_until_evening, shows, store_week,
+  stored_week, stored_week_at,
 }
+import ../rules/clock { Day, Time }
+import ../rules/fixtures { idle_week, week_with_acorn }
 import ../rules/spot { at }
 import ../rules/week { Week }
 
@@ -116,14 +118,10 @@ test "striking a mend puts the blame back on the slip" {
 
 test "someone whose answer is struck after their deadline has given up" {
   tab = open_paused()
-  tab.store(:local, "week", `{"deeds":[],"now":1920}`)
+  store_week(tab, idle_week(Day.tuesday.at(8)))
   garden(tab, "Apple", ["C5"])
   garden_and_watch(tab, "Prune", ["C5"])
-  tab.store(
-    :local,
-    "week",
-    (tab.stored(:local, "week") else "").replace(`"now":2040`, `"now":2460`),
-  )
+  store_week(tab, stored_week_at(tab, Day.tuesday.at(17)))
   let_notices_fade()
   expect read(tab, "#past .clock b") == ["17:00"] and read(tab, ".favors li").has("Amara ♥")
   strike_line(tab, 1)
@@ -177,17 +175,9 @@ test "a strike ends a ripple, and its notice is the only one" {
   }
 }
 
-// An acorn was planted at A4 on Monday at 08:00.
-fn week_with_acorn(now: Int) -> Week {
-  var week = Week(1)
-  _ = week.act(1, :plant(:oak, at("A4")))
-  week.wait_until(now)
-  week
-}
-
-fn ask_with_clocks_running(now: Int) -> BrowserTab {
+fn ask_with_clocks_running(now: Time) -> BrowserTab {
   tab = open_paused()
-  tab.store(:local, "week", json.encode(week_with_acorn(now)))
+  store_week(tab, week_with_acorn("A4", now))
   let_notices_fade()
   for button in ["Resume", "Strike out"] { tab.click(button) }
   wait(5.5s)
@@ -195,18 +185,18 @@ fn ask_with_clocks_running(now: Int) -> BrowserTab {
 }
 
 test "the clocks run on behind the question, and a yes still strikes" {
-  tab = ask_with_clocks_running(15 * 60)
+  tab = ask_with_clocks_running(Day.monday.at(15))
   tab.click("Strike it out")
   expect read(tab, "#past .clock b") == ["15:05"] and read(tab, "#journal b") == []
   expect has_one_notice(tab, acorn_notice)
 }
 
 test "a yes after dusk strikes nothing, and the ledger waits for it" {
-  tab = ask_with_clocks_running(19 * 60 + 58)
+  tab = ask_with_clocks_running(Day.monday.at(19) + 58)
   expect read(tab, "#past .clock b") == ["20:00"] and tab.count(css("dialog")) == 1
   tab.click("Strike it out")
   expect has_one_notice(tab, "Dusk has fallen, so nothing was struck.")
-  expect stored_week(tab) == week_with_acorn(20 * 60)
+  expect stored_week(tab) == week_with_acorn("A4", Day.monday.dusk())
   expect read(tab, "#granted p") == ["Granted at 08:00, when you planted an acorn at A4."]
 }
 
@@ -228,14 +218,14 @@ test "a yes doesn't strike the same deed in another village" {
 
 test "a yes is judged by the newest week, whether or not the tab had heard of it" {
   set_time_limit(120s)
-  var newest = week_with_acorn(9 * 60)
+  var newest = week_with_acorn("A4", Day.monday.at(9))
   why = match each("pruned", "slept", "replanted") {
     "pruned" => {
       _ = newest.act(1, :prune(at("A4")))
       "Nothing was struck. Without that deed, you couldn’t have pruned the tree at A4 at 09:00, so strike that out first."
     }
     "slept" => {
-      newest.wait_until(20 * 60)
+      newest.wait_until(Day.monday.dusk())
       newest.sleep()
       "That deed’s day is over, so nothing was struck."
     }
@@ -249,7 +239,7 @@ test "a yes is judged by the newest week, whether or not the tab had heard of it
   tab = open_paused()
   garden(tab, "Acorn", ["A4"])
   tab.click("Strike out")
-  tab.store(:local, "week", json.encode(newest), is_heard: each(true, false))
+  store_week(tab, newest, is_heard: each(true, false))
   tab.click("Strike it out")
   expect stored_week(tab) == newest and tab.is_visible(why) and not tab.is_visible(acorn_notice)
 }

@@ -1,6 +1,6 @@
 // Whether a player who goes by the page's words alone can tell where a poplar will leave a log.
 import ../rules/action { Action }
-import ../rules/clock { Day }
+import ../rules/fixtures { old_gardeners_way }
 import ../rules/founding { VillageNumber }
 import ../rules/puzzle { Puzzle }
 import ../rules/replay { past_after, replay }
@@ -25,7 +25,7 @@ const crushed_banks: List<(VillageNumber, Spot)> = [
 
 test "in every village, each bank that a log's hint allows grants the wish, and there's one" {
   number: VillageNumber = each(1..=100)
-  way = Puzzle(number).way_at(Day.friday.dusk()) else panic("it's Friday evening")
+  way = old_gardeners_way(Puzzle(number))
   for i, step in way {
     if step.wish.need != :log_bridge { continue }
     earlier = way[..i].map(done => done.deed.action)
