@@ -1,6 +1,6 @@
 import json
 import test_tabs { css, open_tab, wait }
-import ./player { garden, open_paused, read, store_week, stored_week }
+import ./player { garden, open_paused, read, store_week, stored_week, strike_line }
 import ./rules/action { Action }
 import ./rules/founding { VillageNumber }
 import ./rules/spot { all_spots, at }
@@ -81,8 +81,7 @@ test "the first of Friday's deeds can be struck from the longest week" {
   week = busiest_week(70)
   store_week(tab, week)
   expect tab.count(css("#journal button")) == 11
-  tab.click(css("#journal li:nth-child(11) button"))
-  tab.click("Strike it out")
+  strike_line(tab, 11)
   expect stored_week(tab)?.deeds == week.deeds[..48] + week.deeds[49..]
 }
 

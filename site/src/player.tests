@@ -1,6 +1,6 @@
 // Steps that the page tests share.
 import json
-import test_tabs { BrowserTab, css, open_tab, wait }
+import test_tabs { BrowserTab, css, open_blank_tab, open_tab, wait }
 import ./rules/action { Action }
 import ./rules/clock { Time }
 import ./rules/spot { at }
@@ -30,6 +30,14 @@ pub fn open_paused() -> BrowserTab {
   tab = open_tab("/")
   tab.set_frame_rate(2)
   tab.click("Pause")
+  tab
+}
+
+// The clocks are running. A page has to have its touch screen before it loads.
+pub fn open_touch_screen() -> BrowserTab {
+  tab = open_blank_tab()
+  tab.add_touch_screen()
+  tab.visit("/")
   tab
 }
 
@@ -85,4 +93,36 @@ pub fn perform(tab: BrowserTab, action: Action) {
     :fill(_) => garden(tab, "Fill", [plot])
     :move_stone(from, _) => garden(tab, "Stone", [from.name(), plot])
   }
+}
+
+// The journal's first line is its newest.
+pub fn strike_button(line: Int) -> Text { "#journal li:nth-child({line}) button" }
+
+pub fn strike_line(tab: BrowserTab, line: Int) {
+  tab.click(css(strike_button(line)))
+  tab.click("Strike it out")
+}
+
+pub fn let_notices_fade() { wait(10s) }
+
+// It's Tuesday at 12:00, and Tom has his log and Noor her pond.
+pub fn open_with_log_and_pond() -> BrowserTab {
+  tab = open_paused()
+  for _ in 0..2 { tab.click("Wait for a caller") }
+  garden(tab, "Poplar", ["E7"])
+  rest_until_evening(tab)
+  for button in ["Begin Tuesday", "Wait for a caller"] { tab.click(button) }
+  garden_and_watch(tab, "Dig", ["E8", "D8"])
+  expect read(tab, ".favors .is-granted") == ["Tom ♥", "Noor ♥"]
+  let_notices_fade()
+  tab
+}
+
+// Then a stone at E2 erases both favors, and another at C1 grants Mr. Finch's wish.
+pub fn open_with_brook_dammed() -> BrowserTab {
+  tab = open_with_log_and_pond()
+  garden_and_watch(tab, "Stone", ["H9", "E2", "D7", "C1"])
+  let_notices_fade()
+  expect tab.count(css(".notice.is-erased")) == 2
+  tab
 }

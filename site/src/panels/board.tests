@@ -1,6 +1,6 @@
 import test_tabs { css, wait }
 import ../player {
-  garden, garden_and_watch, open_paused, read, rest_until_evening, shows, store_week,
+  garden, garden_and_watch, open_paused, read, rest_until_evening, shows, store_week, strike_line,
 }
 import ../rules/clock { Day }
 import ../rules/fixtures { idle_week }
@@ -106,6 +106,6 @@ test "a reason goes when it's mended, and comes back if the mend is struck" {
   expect read(tab, "#board .blame") == [both]
   garden_and_watch(tab, "Stone", ["E2", "H9"])
   expect read(tab, "#board .blame") == ["{blame} The tree at E7 now stays low."]
-  for button in [css("#journal li:first-child button"), "Strike it out"] { tab.click(button) }
+  strike_line(tab, 1)
   expect read(tab, "#board .blame") == [both]
 }

@@ -1,6 +1,7 @@
 import test_tabs { BrowserTab, css, wait }
 import ../player {
-  garden, garden_and_watch, open_paused, read, rest_until_evening, store_week, stored_week_at,
+  garden, garden_and_watch, let_notices_fade, open_paused, open_with_log_and_pond, read,
+  rest_until_evening, store_week, stored_week_at,
 }
 import ../rules/clock { Day, Time }
 import ../rules/fixtures { idle_week, well_played }
@@ -9,22 +10,14 @@ with test_tabs
 
 test "a deed that erases two favors gets one notice, and so does one that restores them" {
   set_time_limit(120s)
-  tab = open_paused()
-  for _ in 0..2 { tab.click("Wait for a caller") }
-  garden(tab, "Poplar", ["E7"])
-  rest_until_evening(tab)
-  for button in ["Begin Tuesday", "Wait for a caller"] { tab.click(button) }
-  garden_and_watch(tab, "Dig", ["E8", "D8"])
-  expect read(tab, ".favors .is-granted") == ["Tom ♥", "Noor ♥"]
-  wait(10s)
-
+  tab = open_with_log_and_pond()
   garden_and_watch(tab, "Stone", ["H9", "E2"])
   expect tab.count(css(".toast")) == 1
   expect tab.is_visible("Tom’s and Noor’s favors were erased when you moved a stone from H9 to E2.")
   blame = "Erased on Tuesday at 12:00, when you moved a stone from H9 to E2."
   reasons = ["F7", "D8"].map(plot => "{blame} The water no longer reaches {plot}.")
   expect read(tab, "#board .blame") == reasons
-  wait(10s)
+  let_notices_fade()
 
   garden_and_watch(tab, "Stone", ["E2", "H9"])
   expect tab.count(css(".toast")) == 1 and tab.is_visible("Tom’s and Noor’s favors are restored.")
@@ -56,7 +49,7 @@ test "a tab that follows a strike announces nothing of it, and goes on to announ
   tab = open_paused()
   garden(tab, "Acorn", ["A4"])
   garden_and_watch(tab, tool, [plot])
-  wait(10s)
+  let_notices_fade()
   store_week(tab, week_after_strike(tab, Day.monday.at(10)))
   expect read(tab, ".favors li") == ["Edith ♥"] and tab.count(css(".toast")) == 0
   garden_and_watch(tab, "Fell", ["A4"])
@@ -68,7 +61,7 @@ test "a tab that hears late of a strike doesn't say that its victim gave up" {
   store_week(tab, idle_week(Day.tuesday.at(8)))
   garden(tab, "Apple", ["C5"])
   garden_and_watch(tab, "Prune", ["C5"])
-  wait(10s)
+  let_notices_fade()
   store_week(tab, week_after_strike(tab, Day.tuesday.at(17)))
   expect read(tab, ".favors li").has("Amara gave up") and tab.count(css(".toast")) == 0
 }
@@ -77,7 +70,7 @@ test "a tab that missed a strike announces its own next deed, and only that" {
   tab = open_paused()
   garden(tab, "Acorn", ["A4", "B9"])
   garden_and_watch(tab, "Fell", ["A4"])
-  wait(10s)
+  let_notices_fade()
   store_week(tab, week_after_strike(tab, Day.monday.at(11)), is_heard: false)
   garden(tab, "Prune", ["B9"])
   wait(4s)

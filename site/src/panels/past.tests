@@ -1,5 +1,5 @@
-import test_tabs { css, open_blank_tab, open_tab, wait }
-import ../player { garden, marks, read, shows }
+import test_tabs { css, open_tab, wait }
+import ../player { garden, marks, open_touch_screen, read, shows }
 
 with test_tabs
 
@@ -67,9 +67,7 @@ test "the arrow keys walk the plots, and stop at the edge" {
 }
 
 test "a finger points with one tap, and plants with a second" {
-  tab = open_blank_tab()
-  tab.add_touch_screen()
-  tab.visit("/")
+  tab = open_touch_screen()
   tab.tap(css("#plot-C4"))
   tab.tap(css("#plot-C3"))
   expect read(tab, "#past .label") == ["C3 · tap again"]
@@ -90,9 +88,7 @@ test "pointing at a plot shows where the shade, the acorn and the trunk would fa
 }
 
 test "a finger that has been elsewhere has to aim again" {
-  tab = open_blank_tab()
-  tab.add_touch_screen()
-  tab.visit("/")
+  tab = open_touch_screen()
   for target in [css("#plot-C3"), "Pause", css("#plot-C3")] { tab.tap(target) }
   expect read(tab, "#journal b") == [] and read(tab, "#past .label") == ["C3 · tap again"]
 }

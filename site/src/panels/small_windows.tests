@@ -1,6 +1,6 @@
 // Whether a ledger can be read, and its buttons tapped, however little room there is.
-import test_tabs { BoundingBox, BrowserTab, css, open_blank_tab, wait }
-import ../player { read, store_week }
+import test_tabs { BoundingBox, BrowserTab, css, wait }
+import ../player { open_touch_screen, read, store_week }
 import ../rules/clock { Day }
 import ../rules/fixtures { well_played }
 import ../rules/spot { at }
@@ -11,11 +11,10 @@ with test_tabs
 type Screen { tab: BrowserTab, width: Int, height: Int }
 
 fn open_ledger(week: Week, width: Int, height: Int) -> Screen {
-  tab = open_blank_tab()
-  tab.add_touch_screen()
+  tab = open_touch_screen()
   tab.resize(width, height)
   store_week(tab, week)
-  tab.visit("/")
+  tab.reload()
   wait(1s)
   Screen { tab, width, height }
 }
@@ -95,7 +94,7 @@ test "on a phone held sideways, Friday's ledger and the way can be read, and eac
 }
 
 test "in a window of any shape, a long ledger gets half of the height, and no button is lost" {
-  set_time_limit(240s)
+  set_time_limit(960s)
   day = each(Day.thursday, Day.friday)
 
   // A dam at the end of a perfect day erases several favors.

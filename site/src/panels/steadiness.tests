@@ -1,6 +1,6 @@
 // Whether the plots stay under the pointer, whatever else on the page changes.
-import test_tabs { BoundingBox, BrowserTab, css, open_blank_tab, open_tab, wait }
-import ../player { read, store_week }
+import test_tabs { BoundingBox, BrowserTab, css, open_tab, wait }
+import ../player { open_touch_screen, read, store_week }
 import ../rules/clock { Day, Time }
 import ../rules/fixtures { idle_week, well_played }
 
@@ -21,9 +21,7 @@ test "a click just after noon falls on the plot that was aimed at just before" {
 }
 
 fn open_on_a_plot(is_touch: Bool) -> BrowserTab {
-  tab = open_blank_tab()
-  if is_touch { tab.add_touch_screen() }
-  tab.visit("/")
+  tab = if is_touch { open_touch_screen() } else { open_tab("/") }
   tab.set_frame_rate(2)
   tab.press_in(css("#plot-A4"), "p")
   tab

@@ -1,6 +1,6 @@
 // What a tab does when another one changes village.
-import test_tabs { css, open_blank_tab, wait }
-import ../player { garden, go_to, open_paused, read, store_week, stored_week }
+import test_tabs { css, wait }
+import ../player { garden, go_to, open_paused, open_touch_screen, read, store_week, stored_week }
 import ../rules/clock { Day }
 import ../rules/fixtures { well_played }
 import ../rules/founding { VillageNumber, untouched_village }
@@ -50,9 +50,7 @@ test "a deed that was aimed in one village doesn't fall in another, even where i
 }
 
 test "a finger has to aim again in the new village" {
-  tab = open_blank_tab()
-  tab.add_touch_screen()
-  tab.visit("/")
+  tab = open_touch_screen()
   tab.tap(css("#plot-A4"))
   store_week(tab, Week(lookalike(["A4"])))
   tab.tap(css("#plot-A4"))

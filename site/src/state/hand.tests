@@ -1,16 +1,14 @@
 import random
-import test_tabs { css, open_blank_tab }
-import ../player { open_paused, read }
+import test_tabs { css }
+import ../player { open_paused, open_touch_screen, read }
 
 with test_tabs
 
 test "a tap or a key gardens exactly when its own plot is the one that's marked" {
   set_time_limit(120s)
   var dice = random.new(each(0..2))
-  tab = open_blank_tab()
-  tab.add_touch_screen()
+  tab = open_touch_screen()
   tab.set_reduced_motion(true)
-  tab.visit("/")
   for _ in 0..30 {
     plot = ["C3", "C8"][dice.below(2)]
     target = css("#plot-{plot}")

@@ -1,6 +1,9 @@
 import random
 import test_tabs { BrowserTab, css, wait }
-import ../player { garden, garden_and_watch, open_paused, read, store_week, stored_week }
+import ../player {
+  garden, garden_and_watch, let_notices_fade, open_paused, read, store_week, stored_week,
+  strike_line,
+}
 
 with test_tabs
 
@@ -38,13 +41,13 @@ test "a strike brings no news to a tab that was hidden during a ripple" {
   set_time_limit(120s)
   (first, second) = (open_paused(), open_paused())
   garden(first, "Acorn", ["A4"])
-  wait(10s)
+  let_notices_fade()
   garden(first, "Fell", ["A4"])
   wait(1s)
   first.hide()
   garden(second, "Apple", ["C8"])
   wait(12s)
-  for button in [css("#journal li:first-child button"), "Strike it out"] { second.click(button) }
+  strike_line(second, 1)
   for is_shown in [false, true, true] {
     if is_shown { first.show() }
     expect read(first, ".toast") == [] and read(first, "#score") == ["♥ 0 of 15 wishes"]
@@ -77,11 +80,8 @@ test "whatever a tab was doing, a strike brings it no notice, and shows it how t
     later_deeds = dice.below(3)
     for _ in 0..later_deeds { meddle(striker, edit dice) }
     for _ in 0..max(later_deeds, 1) {
-      wait(10s)
-      for button in [css("#journal li:first-child button"), "Strike it out"] {
-        striker.click(button)
-      }
-
+      let_notices_fade()
+      strike_line(striker, 1)
       expect read(watcher, ".toast") == []
       expect read(watcher, "#score, #board") == read(striker, "#score, #board")
     }

@@ -1,5 +1,5 @@
-import test_tabs { BrowserTab, css, open_blank_tab, wait }
-import ../player { marks, open_paused, read, store_week }
+import test_tabs { BrowserTab, css, wait }
+import ../player { marks, open_paused, open_touch_screen, read, store_week }
 import ../rules/clock { Day }
 import ../rules/fixtures { idle_week }
 import ../rules/spot { all_spots }
@@ -33,9 +33,7 @@ test "pointing at a request or focusing it picks out its plots, and the later of
 }
 
 test "a tapped request stays picked out after the finger has lifted" {
-  tab = open_blank_tab()
-  tab.add_touch_screen()
-  tab.visit("/")
+  tab = open_touch_screen()
   store_week(tab, idle_week(Day.monday.at(12)))
   tab.tap(css(".notice:nth-child(2)"))
   expect picked_plots(tab) == pips_plots

@@ -1,7 +1,8 @@
-import test_tabs { BrowserTab, css, open_blank_tab, wait }
+import test_tabs { BrowserTab, css, wait }
 import ../player {
-  garden, garden_and_watch, go_to, open_paused, read, rest_until_evening, shows, store_week,
-  stored_week, stored_week_at,
+  garden, garden_and_watch, go_to, let_notices_fade, open_paused, open_touch_screen,
+  open_with_brook_dammed, read, rest_until_evening, shows, store_week, stored_week, stored_week_at,
+  strike_button, strike_line,
 }
 import ../rules/clock { Day, Time }
 import ../rules/fixtures { idle_week, week_with_acorn }
@@ -10,19 +11,9 @@ import ../rules/week { Week }
 
 with test_tabs
 
-// The journal's first line is its newest.
-fn button_on(line: Int) -> Text { "#journal li:nth-child({line}) button" }
-
-fn strike_line(tab: BrowserTab, line: Int) {
-  tab.click(css(button_on(line)))
-  tab.click("Strike it out")
-}
-
 fn has_one_notice(tab: BrowserTab, words: Str) -> Bool {
   tab.count(css(".toast")) == 1 and tab.is_visible(words)
 }
-
-fn let_notices_fade() { wait(10s) }
 
 const acorn_question = "You planted an acorn at A4 on Monday at 08:00. Strike that out?"
 const acorn_notice = "Struck out: you never planted an acorn at A4 on Monday at 08:00."
@@ -66,24 +57,10 @@ test "the deeds that remain keep their order and their times" {
   expect read(tab, ".is-waiting h3") == ["Edith: shade at B3", "Pip: a tree to climb at B7–C9"]
 }
 
-// The stone that's moved to E2 erases Tom's and Noor's favors.
-fn open_with_brook_dammed() -> BrowserTab {
-  tab = open_paused()
-  for _ in 0..2 { tab.click("Wait for a caller") }
-  garden(tab, "Poplar", ["E7"])
-  rest_until_evening(tab)
-  for button in ["Begin Tuesday", "Wait for a caller"] { tab.click(button) }
-  garden(tab, "Dig", ["E8", "D8"])
-  garden_and_watch(tab, "Stone", ["H9", "E2", "D7", "C1"])
-  let_notices_fade()
-  expect tab.count(css(".notice.is-erased")) == 2
-  tab
-}
-
 test "striking a slip leaves no trace of it on the board or in the ledger" {
   set_time_limit(120s)
   tab = open_with_brook_dammed()
-  expect [1, 2, 3, 4, 5].map(line => tab.count(css(button_on(line)))) == [1, 1, 1, 1, 0]
+  expect [1, 2, 3, 4, 5].map(line => tab.count(css(strike_button(line)))) == [1, 1, 1, 1, 0]
   strike_line(tab, 2)
   expect has_one_notice(
     tab,
@@ -138,7 +115,7 @@ test "a deed that a later one needs stays, and the message names the later one" 
   garden(tab, "Prune", ["B9"])
   let_notices_fade()
   week = stored_week(tab)
-  tab.click(css(button_on(3)))
+  tab.click(css(strike_button(3)))
   expect stored_week(tab) == week and tab.count(css("dialog")) == 0
   expect has_one_notice(
     tab,
@@ -251,8 +228,8 @@ test "two tabs that ask about one deed at once strike it once, and no other" {
   garden(first, "Acorn", ["A4"])
   garden(first, "Fell", ["A4"])
   garden(first, "Apple", ["A4"])
-  first.click(css(button_on(1)))
-  second.click(css(button_on(1)))
+  first.click(css(strike_button(1)))
+  second.click(css(strike_button(1)))
   first.click("Strike it out")
   let_notices_fade()
   second.click("Strike it out")
@@ -264,7 +241,7 @@ test "a deed's line can move while the question is open" {
   set_time_limit(120s)
   (first, second) = (open_paused(), open_paused())
   garden(first, "Acorn", ["A4", "B9", "C1"])
-  first.click(css(button_on(2)))
+  first.click(css(strike_button(2)))
   strike_line(second, 3)
   garden(second, "Acorn", ["C8"])
   let_notices_fade()
@@ -280,17 +257,15 @@ test "a keyboard can strike, though not by Enter alone, and the focus stays in t
   for key in ["tab", "tab", "enter"] { tab.press(key) }
   expect tab.is_visible(acorn_question)
   tab.press("enter")
-  expect read(tab, "#journal b").size == 2 and tab.is_focused(css(button_on(2)))
+  expect read(tab, "#journal b").size == 2 and tab.is_focused(css(strike_button(2)))
   for key in ["enter", "tab", "enter"] { tab.press(key) }
   expect read(tab, "#journal b") == ["You planted an acorn at B9."]
   expect tab.is_focused(css("#journal"))
 }
 
 test "a finger can strike on a phone" {
-  tab = open_blank_tab()
-  tab.add_touch_screen()
+  tab = open_touch_screen()
   tab.resize(390, 760)
-  tab.visit("/")
   for _ in 0..2 { tab.tap(css("#plot-A4")) }
   expect not tab.overflows_horizontally(css("html"))
   for button in ["Strike out", "Strike it out"] { tab.tap(button) }
