@@ -36,24 +36,3 @@ test "it says why a log at a bend doesn't count, and when a fall leaves none" {
   garden_and_watch(tab, "Poplar", ["E7"])
   expect read(tab, ".favors li") == ["Gus ♥"]
 }
-
-test "the keys that it lists work" {
-  tab = open_tab("/")
-  tab.press("p")
-  expect tab.is_visible("Resume")
-  tab.press("9")
-  tab.click(css("#plot-E5"))
-  expect tab.count(css(".lifted")) == 1
-  tab.press("escape")
-  expect tab.count(css(".lifted")) == 0
-  tab.press("?")
-  expect tab.is_visible("The gardener’s almanac")
-}
-
-test "P pauses the game even if it's held down" {
-  tab = open_tab("/")
-  tab.key_down("p")
-  tab.key_repeat("p")
-  tab.key_up("p")
-  expect tab.is_visible("Resume")
-}

@@ -1,7 +1,5 @@
 import test_tabs { css, wait }
-import ../player {
-  garden, garden_and_watch, open_paused, read, rest_until_evening, shows, store_week, strike_line,
-}
+import ../player { garden, garden_and_watch, open_paused, read, rest_until_evening, shows, store_week, strike_line }
 import ../rules/clock { Day }
 import ../rules/fixtures { idle_week }
 

@@ -8,6 +8,37 @@ import ../rules/fixtures { idle_week, well_played }
 
 with test_tabs
 
+test "news is announced once, and not again after a reload" {
+  tab = open_paused()
+  garden_and_watch(tab, "Acorn", ["C3"])
+  expect tab.is_visible("Edith has shade, and always did.")
+  garden_and_watch(tab, "Fell", ["C3"])
+  expect tab.is_visible("Edith’s favor was erased when you felled the tree at C3.")
+  garden_and_watch(tab, "Acorn", ["A4"])
+  expect tab.is_visible("Edith has shade again.") and tab.count(css(".toast")) == 1
+  tab.reload()
+  wait(1s)
+  expect tab.count(css(".toast")) == 0
+}
+
+test "when a second deed cuts a ripple short, the news blames the guilty one" {
+  tab = open_paused()
+  garden_and_watch(tab, "Acorn", ["A4"])
+  garden(tab, "Fell", ["A4", "H1"])
+  expect tab.is_visible("Edith’s favor was erased when you felled the tree at A4.")
+}
+
+test "someone who gives up is announced at once, and the evening says when it was" {
+  tab = open_paused()
+  store_week(tab, idle_week(Day.tuesday.at(15)))
+  tab.reload()
+  garden_and_watch(tab, "Acorn", ["A4"])
+  expect tab.is_visible("Amara gave up waiting.")
+  rest_until_evening(tab)
+  expect read(tab, "#missed p")
+    == ["They waited until 16:00.", "They waited until 20:00.", "They waited until 20:00."]
+}
+
 test "a deed that erases two favors gets one notice, and so does one that restores them" {
   set_time_limit(120s)
   tab = open_with_log_and_pond()
