@@ -1,5 +1,7 @@
 import test_tabs { css, wait }
-import ../player { garden, garden_and_watch, open_paused, read, rest_until_evening, shows, store_week, strike_line }
+import ../player {
+  garden, garden_and_watch, open_paused, read, rest_until_evening, shows, store_week, strike_line,
+}
 import ../rules/clock { Day }
 import ../rules/fixtures { idle_week }
 
@@ -15,6 +17,17 @@ test "people call at their own times, and their places are marked" {
   outline =
     ["x", "y", "width", "height"].map(name => tab.attribute(css("#past .zone"), name) else "")
   expect outline == ["0.5", "5.5", "2", "3"]
+}
+
+test "after Monday, a hint is out of sight until it's asked for" {
+  tab = open_paused()
+  rest_until_evening(tab)
+  tab.click("Begin Tuesday")
+  words = "Plant an apple pip where no shade will ever reach it, then prune it."
+  expect read(tab, ".notice h3") == ["Amara: apples at B5–D6"]
+  expect not tab.screen().contains(words)
+  tab.click("Hint")
+  expect tab.screen().contains(words)
 }
 
 test "a favor lasts only as long as the thing does, and its notice names the deed" {

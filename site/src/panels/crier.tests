@@ -119,3 +119,21 @@ test "living a day again isn't taken for a strike, so what it restores is announ
   for button in ["Live Tuesday again", "Go back"] { tab.click(button) }
   expect tab.is_visible("Edith has shade again.")
 }
+
+// README.md has this among the known limits.
+test "living a day again announces an older erasure that the day had mended" {
+  tab = open_paused()
+  garden(tab, "Acorn", ["A4"])
+  garden(tab, "Fell", ["A4"])
+  rest_until_evening(tab)
+  tab.click("Begin Tuesday")
+  garden(tab, "Acorn", ["A4"])
+  rest_until_evening(tab)
+  let_notices_fade()
+  erasure = "Edith’s favor was erased when you felled the tree at A4."
+  expect not tab.is_visible(erasure)
+  for button in ["Live Tuesday again", "Go back"] { tab.click(button) }
+  expect read(tab, "#past .clock p") == ["Tuesday 08:00"] and tab.is_visible(erasure)
+  expect read(tab, "#board .blame")
+    == ["Erased on Monday at 09:00, when you felled the tree at A4."]
+}

@@ -1,7 +1,10 @@
 import test_tabs { css, open_tab, wait }
-import ../player { garden, open_paused, perform, read, rest_until_evening, shows, store_week }
-import ../rules/clock { day_of }
-import ../rules/fixtures { idle_week }
+import ../player {
+  garden, garden_and_watch, open_paused, perform, read, rest_until_evening, shows, store_week,
+}
+import ../rules/clock { day_of, hour }
+import ../rules/fixtures { idle_week, old_gardeners_way, rest_until, well_played }
+import ../rules/puzzle { Puzzle }
 import ../rules/wishes { answer_to, first_wishes }
 
 with test_tabs
@@ -36,6 +39,18 @@ test "the evening lists what was granted, erased and left unanswered" {
   ]
   expect read(tab, "#erased strong") == ["felled the tree at A4"]
   expect read(tab, "#erased .badge") == ["since restored"]
+}
+
+test "a thing that's made ahead is granted at the asking, and credited to no deed" {
+  tab = open_paused()
+  garden_and_watch(tab, "Poplar", ["E7"])
+  expect read(tab, "#journal b, #journal .effect") == ["You planted a poplar at E7."]
+  tab.click("Wait for a caller")
+  expect read(tab, "#past .clock b") == ["12:00"] and read(tab, "#score") == ["♥ 1 of 15 wishes"]
+  expect tab.is_visible("Tom has a log across the brook, and always did.")
+  rest_until_evening(tab)
+  expect read(tab, "#granted h3, #granted b, #granted p")
+    == ["Wishes granted", "Tom: a log across the brook at F6–F7", "It was there before they asked."]
 }
 
 test "nothing can be done after dark, and a stone lifted at dusk stays where it was" {
@@ -89,6 +104,42 @@ test "a perfect week can be played from start to finish" {
   expect read(tab, "#tally") == ["Favors standing tonight: 15 of 15"]
   expect tab.has_text(css("#verdict"), "always been perfect. You erased 0 favors")
   expect tab.count(css("#present .happy")) == 15
+}
+
+test "a week in which every wish stands isn't called perfect if a favor was erased on the way" {
+  set_time_limit(120s)
+  tab = open_paused()
+  store_week(tab, well_played(1, Day.friday.at(13)))
+  garden(tab, "Fell", ["A4"])
+  garden_and_watch(tab, "Acorn", ["A4"])
+  expect read(tab, "#journal small")[..2] == ["Fri 14:00", "Fri 13:00"]
+  expect read(tab, "#journal .effect")[..2] == ["Edith’s wish restored", "Edith’s wish erased"]
+  expect tab.is_visible("Nobody is waiting for anything just now.")
+  rest_until_evening(tab)
+  expect read(tab, "#verdict") == [
+    "The week is over, and every wish stands. A few people have the oddest dreams. You erased 1 favor along the way.",
+  ]
+}
+
+test "the verdict goes by how many favors stand" {
+  set_time_limit(120s)
+  (last_pleased, standing, verdict) = each(
+    ("Mabel", 11, "Under the trees, they drink to whoever planted all this."),
+    ("Dr. Osei", 10, "They say that the old gardener meant well."),
+    ("Noor", 5, "They say that the old gardener meant well."),
+    ("Amara", 4, "They say that the old gardener was no help to anyone."),
+  )
+
+  last_step = old_gardeners_way(Puzzle(1)).last_where(step => step.wish.asker == last_pleased)
+    else panic("nobody has that name")
+  var week = well_played(1, last_step.deed.at + hour)
+  rest_until(edit week, Day.friday.dusk())
+  tab = open_paused()
+  store_week(tab, week)
+  expect read(tab, "#tally, #verdict") == [
+    "Favors standing tonight: {standing} of 15",
+    "The week is over. {verdict} You erased 0 favors along the way.",
+  ]
 }
 
 test "a poor week gets a poor verdict, and can be played again" {

@@ -18,6 +18,15 @@ test "the journal gives each deed its time, its consequences and its effect on w
   ]
 }
 
+test "filling a ditch takes back what digging it did" {
+  tab = open_paused()
+  garden_and_watch(tab, "Dig", ["G4"])
+  garden_and_watch(tab, "Fill", ["G4"])
+  expect read(tab, "#journal li:first-child b") == ["You filled the ditch at G4."]
+  expect read(tab, "#journal li:first-child p").last()
+    == "No longer so: In 1947 the oak at I5 rotted in the wet ground."
+}
+
 test "a poplar that falls on the mill leaves no log, and the journal, its pin and its label say why" {
   set_time_limit(120s)
   tab = open_paused()

@@ -1,5 +1,5 @@
 import test_tabs { css, open_tab, wait }
-import ../player { garden, marks, open_touch_screen, read, shows }
+import ../player { garden, marks, open_paused, open_touch_screen, read, shows }
 
 with test_tabs
 
@@ -21,6 +21,21 @@ test "a mistake is explained, and costs no time" {
   garden(tab, "Stone", ["C5"])
   expect read(tab, "#advice") == ["There’s no stone there to lift."]
   expect read(tab, "#past .clock b") == ["09:00"]
+}
+
+test "a deed on a plot that doesn't suit it is refused, each in its own words" {
+  tab = open_paused()
+  for (tool, plot, refusal) in [
+    ("Acorn", "B3", "Something is built there."),
+    ("Dig", "F4", "That’s a water channel. Choose a plot of grass."),
+    ("Prune", "H1", "That tree is pruned already."),
+    ("Fill", "F4", "The brook’s own bed can’t be filled. A stone will dam it."),
+    ("Fill", "C3", "There’s no ditch there to fill."),
+  ] {
+    garden(tab, tool, [plot])
+    expect read(tab, "#advice") == [refusal]
+    expect read(tab, "#journal b") == [] and read(tab, "#past .clock b") == ["08:00"]
+  }
 }
 
 test "diverting the brook turns the mill wheel" {

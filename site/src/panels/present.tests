@@ -1,4 +1,4 @@
-import test_tabs { css, wait }
+import test_tabs { BrowserTab, css, wait }
 import ../player { garden, garden_and_watch, marks, open_paused, read, shows, store_week }
 import ../rules/clock { Day }
 import ../rules/fixtures { idle_week }
@@ -37,6 +37,30 @@ test "a pin goes to the year of its event" {
   tab.click("In 1947 the willow at C8 died of thirst.")
   expect read(tab, "#present h2") == ["1947"] and shows(tab, "present", "C8", "dead-tree")
   expect read(tab, "#present .label") == ["blown down", "too dry"]
+}
+
+// The pointer is taken off the plots, so that only events have labels.
+fn labels_in(tab: BrowserTab, year: Int) -> List<Text> {
+  tab.hover(css("h1"))
+  tab.type("Year to look at", "{year}")
+  read(tab, "#present .label")
+}
+
+test "an event is labeled for 22 years" {
+  tab = open_paused()
+  garden_and_watch(tab, "Dig", ["G4"])
+  expect labels_in(tab, 1946) == ["blown down"]
+  expect labels_in(tab, 1947) == ["blown down", "too wet"]
+  expect labels_in(tab, 1968) == ["too wet"]
+  expect labels_in(tab, 1969) == []
+}
+
+test "a poplar that hits the bench leaves no log, and the journal and its label say so" {
+  tab = open_paused()
+  garden_and_watch(tab, "Poplar", ["A3"])
+  expect read(tab, "#journal p")
+    == ["In 2007 the poplar at A3 blew down and left no log, since it hit the bench."]
+  expect labels_in(tab, 2007) == ["a jay’s acorn", "no log: hit the bench"]
 }
 
 test "shade and water are drawn where they really are" {

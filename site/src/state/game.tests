@@ -1,5 +1,7 @@
 import test_tabs { open_tab, wait }
-import ../player { garden, garden_and_watch, open_paused, read, rest_until_evening, store_week, stored_week }
+import ../player {
+  garden, garden_and_watch, open_paused, read, rest_until_evening, store_week, stored_week,
+}
 import ../rules/clock { Day }
 import ../rules/fixtures { idle_week, week_with_acorn }
 

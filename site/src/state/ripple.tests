@@ -1,6 +1,9 @@
 import random
 import test_tabs { BrowserTab, css, wait }
-import ../player { garden, garden_and_watch, let_notices_fade, open_paused, read, store_week, stored_week, strike_line }
+import ../player {
+  garden, garden_and_watch, let_notices_fade, open_paused, read, store_week, stored_week,
+  strike_line,
+}
 
 with test_tabs
 

@@ -1,5 +1,9 @@
 import test_tabs { BrowserTab, css, wait }
-import ../player { garden, garden_and_watch, go_to, let_notices_fade, open_paused, open_touch_screen, open_with_brook_dammed, read, rest_until_evening, shows, store_week, stored_week, stored_week_at, strike_button, strike_line }
+import ../player {
+  garden, garden_and_watch, go_to, let_notices_fade, open_paused, open_touch_screen,
+  open_with_brook_dammed, read, rest_until_evening, shows, store_week, stored_week, stored_week_at,
+  strike_button, strike_line,
+}
 import ../rules/clock { Day, Time }
 import ../rules/fixtures { idle_week, week_with_acorn }
 import ../rules/spot { at }
