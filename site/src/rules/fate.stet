@@ -7,23 +7,23 @@ import ./replay { Outcome, past_after, present_after, replay }
 import ./spot { Spot }
 import ./tree { Tree }
 
-// `after` has the later deeds too, and `just_after` doesn't.
-pub data Change { action: Action, before: Outcome, just_after: Outcome, after: Outcome }
+// The century just before a deed, just after it, and now that any later deeds are done too.
+pub data Change { action: Action, before: Outcome, just_after: Outcome, now: Outcome }
 
 pub fn Change.new(number: VillageNumber, actions: [Action], deed: Int) -> Change {
   require 0 <= deed < actions.size
   claim result.action == actions[deed]
   claim result.before.village == present_after(number, actions[..deed])
   claim result.just_after.village == present_after(number, actions[..deed + 1])
-  claim result.after.village == present_after(number, actions)
-  claim result.after.past == past_after(number, actions)
+  claim result.now.village == present_after(number, actions)
+  claim result.now.past == past_after(number, actions)
 
   just_after = replay(number, actions[..deed + 1])
   Change {
     action: actions[deed],
     before: replay(number, actions[..deed]),
     just_after,
-    after: if deed + 1 == actions.size { just_after } else { replay(number, actions) },
+    now: if deed + 1 == actions.size { just_after } else { replay(number, actions) },
   }
 }
 
@@ -43,18 +43,18 @@ pub type Fate =
 // trees can take turns on one spot, so this follows the one that was planted or the one that a jay
 // sowed, whichever it was. If the gardener has put its like in its place, this follows that.
 pub fn Change.fate(self, spot: Spot) -> Fate {
-  claim if result == :felled { @after.past.tree(spot) is none }
+  claim if result == :felled { @now.past.tree(spot) is none }
   claim if result is :pruned(_) {
-    @after.past.tree(spot)?.is_pruned == true
+    @now.past.tree(spot)?.is_pruned == true
       and @before.village.plot(spot).cover is not :dead_tree(_, _)
   }
 
-  claim if result is :replaced(sapling, _) { @after.past.tree(spot) == sapling }
+  claim if result is :replaced(sapling, _) { @now.past.tree(spot) == sapling }
   claim if result is :killed(end)
       | :rotted_away(end)
       | :pruned(some(end))
       | :replaced(_, some(end)) {
-    end.spot == spot and @after.events.has(end)
+    end.spot == spot and @now.events.has(end)
   }
 
   claim if result is :spared(end) { end.spot == spot and @before.events.has(end) }
@@ -62,19 +62,19 @@ pub fn Change.fate(self, spot: Spot) -> Fate {
   stood_dead = @before.village.plot(spot).cover is :dead_tree(_, _)
   was_sown = sowing_year(@before, spot) is not none
   var born = 0
-  if was_sown and sowing_year(@after, spot) is some(year) {
+  if was_sown and sowing_year(@now, spot) is some(year) {
     born = year
-  } else if was_sown and @after.village.tree(spot)?.species != :oak {
+  } else if was_sown and @now.village.tree(spot)?.species != :oak {
     return :never_sprouted
   } else {
-    sapling = @after.past.tree(spot) else return :felled
+    sapling = @now.past.tree(spot) else return :felled
     lost = if was_sown {
       Tree { species: :oak }
     } else {
       @before.past.tree(spot) else panic("nothing grew there")
     }
 
-    end = @after.events.first_where(event => event.spot == spot)
+    end = @now.events.first_where(event => event.spot == spot)
     if sapling.species != lost.species or (lost.is_pruned and not sapling.is_pruned) {
       return :replaced(sapling, end)
     }
@@ -83,7 +83,7 @@ pub fn Change.fate(self, spot: Spot) -> Fate {
   }
 
   old_death = @before.events.last_where(event => stood_dead and ends_tree(event, spot))
-  new_end = @after.events.first_where(event => event.year >= born and ends_tree(event, spot))
+  new_end = @now.events.first_where(event => event.year >= born and ends_tree(event, spot))
   match (new_end, old_death) {
     (some(end), some(_)) if end.what is :died(_) => :rotted_away(end)
     (some(end), _) => :killed(end)

@@ -6,7 +6,7 @@ import ./village { Village, Water }
 import ./wishes { Wish }
 
 // Something that the thing can't do without, and has lost.
-pub type Loss = stone | grass | sun(to: Spot) | water(now: Water) | dry_bank | tree(Spot)
+pub type Loss = stone | grass | sun(to: Spot) | water(Water) | dry_bank | tree(Spot)
 
 // Whether the tree that grew on `root` gives the thing on `spot` its shade, its log or its very
 // self.
@@ -19,33 +19,33 @@ spec fn leans_on(need: Need, spot: Spot, root: Spot, village: Village) -> Bool {
   }
 }
 
-pub spec fn Loss.is_real(self, need: Need, spot: Spot, before: Village, after: Village) -> Bool {
-  plot = after.plot(spot)
+pub spec fn Loss.is_real(self, need: Need, spot: Spot, before: Village, now: Village) -> Bool {
+  plot = now.plot(spot)
   match self {
     :stone => need is :warm_stone | :mossy_stone and plot.cover != :stone
     :grass => need is :warm_stone | :mossy_stone and plot.ground != :meadow
-    :sun(near) => need == :warm_stone and after.shades(near, spot, 0)
-    :water(now) => need is :pond | :current | :log_bridge
-      and now == plot.water
-      and now != before.plot(spot).water
+    :sun(near) => need == :warm_stone and now.shades(near, spot, 0)
+    :water(water) => need is :pond | :current | :log_bridge
+      and water == plot.water
+      and water != before.plot(spot).water
     :dry_bank =>
-      need == :log_bridge and spot.shifted(1, 0) is some(bank) and after.plot(bank).water != :dry
+      need == :log_bridge and spot.shifted(1, 0) is some(bank) and now.plot(bank).water != :dry
     :tree(root) => leans_on(need, spot, root, before)
-      and every other: Spot { not leans_on(need, spot, other, after) }
+      and every other: Spot { not leans_on(need, spot, other, now) }
   }
 }
 
-fn losses(need: Need, spot: Spot, before: Village, after: Village) -> List<Loss> {
+fn losses(need: Need, spot: Spot, before: Village, now: Village) -> List<Loss> {
   proved require need.exists(before, spot)
-  claim every loss in result { loss.is_real(need, spot, before, after) }
+  claim every loss in result { loss.is_real(need, spot, before, now) }
   claim every loss: Loss {
-    if loss.is_real(need, spot, before, after) { result.has(loss) }
+    if loss.is_real(need, spot, before, now) { result.has(loss) }
   }
 
   // Nothing vanishes without a reason, and nothing that's still there is mourned.
-  claim result.is_empty() == need.exists(after, spot)
+  claim result.is_empty() == need.exists(now, spot)
 
-  plot = after.plot(spot)
+  plot = now.plot(spot)
   var found = List<Loss>()
   if need is :warm_stone | :mossy_stone {
     if plot.cover != :stone { found.push(:stone) }
@@ -57,22 +57,20 @@ fn losses(need: Need, spot: Spot, before: Village, after: Village) -> List<Loss>
   }
 
   match need {
-    :shade | :mossy_stone => if after.shaded_from(spot) is none {
+    :shade | :mossy_stone => if now.shaded_from(spot) is none {
       found += shade_trees(before, spot).map(root => Loss.tree(root))
     }
-    :warm_stone => found += shade_trees(after, spot).map(near => Loss.sun(near))
+    :warm_stone => found += shade_trees(now, spot).map(near => Loss.sun(near))
     :log_bridge => {
-      if spot.shifted(-1, 0) is some(root) and after.plot(root).cover is not :log(_) {
+      if spot.shifted(-1, 0) is some(root) and now.plot(root).cover is not :log(_) {
         found.push(:tree(root))
       }
 
-      if spot.shifted(1, 0) is some(bank) and after.plot(bank).water != :dry {
-        found.push(:dry_bank)
-      }
+      if spot.shifted(1, 0) is some(bank) and now.plot(bank).water != :dry { found.push(:dry_bank) }
     }
     :pond | :current => {}
     :climbing_tree | :tall_oak | :apples | :blossom | :weeping_willow | :withies
-      | :dead_tree => if not need.is_at(after, spot) { found.push(:tree(spot)) }
+      | :dead_tree => if not need.is_at(now, spot) { found.push(:tree(spot)) }
   }
 
   found
@@ -93,7 +91,7 @@ pub data Reason { spot: Spot, loss: Loss }
 pub spec fn Reason.is_real(self, wish: Wish, change: Change) -> Bool {
   wish.area.has(@spot)
     and wish.need.exists(change.before.village, @spot)
-    and @loss.is_real(wish.need, @spot, change.before.village, change.after.village)
+    and @loss.is_real(wish.need, @spot, change.before.village, change.now.village)
 }
 
 // All that the thing had just before a deed and lacks now, on every plot where it stood.
@@ -103,11 +101,11 @@ pub fn reasons(wish: Wish, change: Change) -> List<Reason> {
     if reason.is_real(wish, change) { result.has(reason) }
   }
 
-  claim if wish.is_met_in(change.before.village) and not wish.is_met_in(change.after.village) {
+  claim if wish.is_met_in(change.before.village) and not wish.is_met_in(change.now.village) {
     not result.is_empty()
   }
 
-  (before, after) = (change.before.village, change.after.village)
+  (before, now) = (change.before.village, change.now.village)
   places = wish.area.spots().filter(spot => wish.need.is_at(before, spot))
   var found = List<Reason>()
   for done, spot in places {
@@ -116,9 +114,9 @@ pub fn reasons(wish: Wish, change: Change) -> List<Reason> {
       if reason.is_real(wish, change) and places[..done].has(reason.spot) { found.has(reason) }
     }
 
-    invariant done == 0 or wish.need.exists(after, places[0]) or not found.is_empty()
+    invariant done == 0 or wish.need.exists(now, places[0]) or not found.is_empty()
 
-    found += losses(wish.need, spot, before, after).map(loss => Reason { spot, loss })
+    found += losses(wish.need, spot, before, now).map(loss => Reason { spot, loss })
   }
 
   found
@@ -129,9 +127,9 @@ pub fn reasons(wish: Wish, change: Change) -> List<Reason> {
 pub spec fn Reason.speaks_for_itself(self, need: Need, change: Change) -> Bool {
   match (@loss, change.action) {
     (:stone, :move_stone(from, _)) => from == @spot
-    (:tree(root), :fell(felled)) => felled == root and change.after.past.tree(root) is none
+    (:tree(root), :fell(felled)) => felled == root and change.now.past.tree(root) is none
     (:tree(root), :prune(pruned)) =>
-      pruned == root and change.after.past.tree(root)?.is_pruned == true and need != :dead_tree
+      pruned == root and change.now.past.tree(root)?.is_pruned == true and need != :dead_tree
     else => false
   }
 }
@@ -139,7 +137,7 @@ pub spec fn Reason.speaks_for_itself(self, need: Need, change: Change) -> Bool {
 // Whether naming the deed tells of this loss already.
 pub fn Reason.goes_without_saying(self, change: Change) -> Bool {
   claim every need: Need {
-    if result and @loss.is_real(need, @spot, change.before.village, change.after.village) {
+    if result and @loss.is_real(need, @spot, change.before.village, change.now.village) {
       @speaks_for_itself(need, change)
     }
   }

@@ -71,8 +71,7 @@ fn describe_loss(reason: Reason, change: Change) -> Text {
     :water(:running) => "The brook now rushes through {place}."
     :dry_bank
       if reason.spot.shifted(-1, 0) is some(root)
-        and change.after.village.plot(root).cover is :log(_) =>
-          "The log’s far end now lies in water."
+        and change.now.village.plot(root).cover is :log(_) => "The log’s far end now lies in water."
     :dry_bank => "The far bank of {place} is now under water."
     :tree(root) => describe_fate(change.fate(root), root)
   }
