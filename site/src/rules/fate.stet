@@ -39,9 +39,11 @@ pub type Fate =
   | rotted_away(Event)
   | spared(Event)
 
-// Says why the tree that was last on a spot, living or dead, no longer gives what it did. Several
-// trees can take turns on one spot, so this follows the one that was planted or the one that a jay
-// sowed, whichever it was. If the gardener has put its like in its place, this follows that.
+// How a tree came to its spot. The village's old trees count as planted.
+type Origin = planted(Tree) | sown(Event)
+
+// Says why the tree that was last on a spot before the deed no longer gives what it did. Ask only
+// about a spot that had a tree on it then, whether living, dead or fallen.
 pub fn Change.fate(self, spot: Spot) -> Fate {
   claim if result == :felled { @now.past.tree(spot) is none }
   claim if result is :pruned(_) {
@@ -59,43 +61,72 @@ pub fn Change.fate(self, spot: Spot) -> Fate {
 
   claim if result is :spared(end) { end.spot == spot and @before.events.has(end) }
 
-  stood_dead = @before.village.plot(spot).cover is :dead_tree(_, _)
-  was_sown = sowing_year(@before, spot) is not none
-  var born = 0
-  if was_sown and sowing_year(@now, spot) is some(year) {
-    born = year
-  } else if was_sown and @now.village.tree(spot)?.species != :oak {
-    return :never_sprouted
-  } else {
-    sapling = @now.past.tree(spot) else return :felled
-    lost = if was_sown {
-      Tree { species: :oak }
-    } else {
-      @before.past.tree(spot) else panic("nothing grew there")
-    }
+  // A real `Loss.tree` names such a spot, and every tree was either there in the past or sown.
+  lost = last_to_grow(@before, spot) else panic("nothing grew there")
+  heir = @heir_of(lost, spot) else return if lost is :sown(_) { :never_sprouted } else { :felled }
+  if heir is :planted(sapling) and @difference(lost, sapling, spot) is some(fate) { return fate }
+  @judge_end(heir, spot)
+}
 
-    end = @now.events.first_where(event => event.spot == spot)
-    if sapling.species != lost.species or (lost.is_pruned and not sapling.is_pruned) {
-      return :replaced(sapling, end)
-    }
+// Several trees can take turns on one spot, and any that a jay sows come after the planted one.
+fn last_to_grow(outcome: Outcome, spot: Spot) -> Origin? {
+  if last_sowing(outcome, spot) is some(sowing) { return :sown(sowing) }
+  :planted(try outcome.past.tree(spot))
+}
 
-    if sapling.is_pruned and not lost.is_pruned and not stood_dead { return :pruned(end) }
+// The tree that now takes the lost one's turn, which may be the very same tree. It's one that came
+// in the same way, except that the gardener's own oak can stand in for a jay's.
+fn Change.heir_of(self, lost: Origin, spot: Spot) -> Origin? {
+  if lost is :sown(old_sowing) {
+    if last_sowing(@now, spot) is some(sowing) { return :sown(sowing) }
+    if @now.village.tree(spot)?.species != old_sowing.species { return none }
   }
 
+  :planted(try @now.past.tree(spot))
+}
+
+// Returns none if the sapling is of a kind that could have given what the lost tree did.
+fn Change.difference(self, lost: Origin, sapling: Tree, spot: Spot) -> Fate? {
+  (species, was_pruned) = match lost {
+    :planted(tree) => (tree.species, tree.is_pruned)
+    :sown(sowing) => (sowing.species, false)
+  }
+
+  end = @now.events.first_where(event => event.spot == spot)
+  if sapling.species != species or (was_pruned and not sapling.is_pruned) {
+    return :replaced(sapling, end)
+  }
+
+  // A pruned tree can stand dead as well as any other.
+  if sapling.is_pruned and not was_pruned and not @stood_dead(spot) { :pruned(end) } else { none }
+}
+
+// The heir is of the right kind, so the trouble is in when it lives and dies.
+fn Change.judge_end(self, heir: Origin, spot: Spot) -> Fate {
+  first_year = match heir {
+    :planted(_) => @now.past.year
+    :sown(sowing) => sowing.year
+  }
+
+  stood_dead = @stood_dead(spot)
   old_death = @before.events.last_where(event => stood_dead and ends_tree(event, spot))
-  new_end = @now.events.first_where(event => event.year >= born and ends_tree(event, spot))
+  new_end = @now.events.first_where(event => event.year >= first_year and ends_tree(event, spot))
   match (new_end, old_death) {
     (some(end), some(_)) if end.what is :died(_) => :rotted_away(end)
     (some(end), _) => :killed(end)
     (none, some(death)) => :spared(death)
-    (none, none) => :sprouted_late(born)
+    (none, none) => :sprouted_late(first_year)
   }
+}
+
+fn Change.stood_dead(self, spot: Spot) -> Bool {
+  @before.village.plot(spot).cover is :dead_tree(_, _)
 }
 
 fn ends_tree(event: Event, spot: Spot) -> Bool {
   event.spot == spot and event.what is :died(_) | :crushed(_)
 }
 
-fn sowing_year(outcome: Outcome, spot: Spot) -> Int? {
-  outcome.events.last_where(event => event.spot == spot and event.what is :sprouted(_))?.year
+fn last_sowing(outcome: Outcome, spot: Spot) -> Event? {
+  outcome.events.last_where(event => event.spot == spot and event.what is :sprouted(_))
 }
