@@ -3,9 +3,9 @@ import ../player {
   garden, garden_and_watch, open_paused, perform, read, rest_until_evening, shows, store_week,
 }
 import ../rules/clock { day_of, hour }
+import ../rules/first_village { first_answers }
 import ../rules/fixtures { idle_week, old_gardeners_way, rest_until, well_played }
 import ../rules/puzzle { Puzzle }
-import ../rules/wishes { answer_to, first_wishes }
 
 with test_tabs
 
@@ -92,8 +92,8 @@ test "a perfect week can be played from start to finish" {
   set_time_limit(120s)
   tab = open_paused()
   for day in Day.all {
-    for wish in first_wishes.filter(wish => day_of(wish.asked) == day) {
-      for action in answer_to(wish.asker) { perform(tab, action) }
+    for answer in first_answers.filter(answer => day_of(answer.wish.asked) == day) {
+      for action in answer.actions { perform(tab, action) }
     }
 
     rest_until_evening(tab)

@@ -1,10 +1,8 @@
 import ./clock { day_of }
+import ./puzzle { answers_in }
 import ./village { Landmark }
-import ./wishes { first_wishes }
 
-fn wishes_in(number: VillageNumber) -> List<Wish> {
-  if number == 1 { first_wishes } else { devise(number).map(answer => answer.wish) }
-}
+fn wishes_in(number: VillageNumber) -> List<Wish> { answers_in(number).map(answer => answer.wish) }
 
 fn is_near(spot: Spot, area: Area) -> Bool {
   area.spots().any(plot => plot == spot or plot.neighbors().has(spot))

@@ -2,16 +2,21 @@
 import random
 import ./action { Action }
 import ./clock { Day, Time }
+import ./first_village { first_answers }
 import ./founding { VillageNumber, untouched_village }
 import ./puzzle { Puzzle, Step }
 import ./spot { Spot, all_spots, at }
 import ./tree { Species }
 import ./village { Village }
 import ./week { Week }
-import ./wishes { Wish, first_wishes }
+import ./wishes { Answer, Wish }
 
-pub fn wish_of(asker: Str) -> Wish {
-  first_wishes.first_where(wish => wish.asker == asker) else panic("nobody has that name")
+// These two look someone up in village 1.
+pub fn wish_of(asker: Str) -> Wish { find_answer(asker).wish }
+pub fn answer_to(asker: Str) -> List<Action> { find_answer(asker).actions }
+
+fn find_answer(asker: Str) -> Answer {
+  first_answers.first_where(answer => answer.wish.asker == asker) else panic("nobody has that name")
 }
 
 // All that the gardener could do on one spot.

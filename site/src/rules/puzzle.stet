@@ -1,9 +1,10 @@
 // What a village asks of its gardener, and one way to give it.
 import ./clock { Day, Time, hour }
 import ./devise { devise }
+import ./first_village { first_answers, nobody_asks_twice }
 import ./founding { VillageNumber }
 import ./week { Deed }
-import ./wishes { Answer, Wish, answer_to, first_wishes, nobody_asks_twice }
+import ./wishes { Answer, Wish }
 
 // One of the old gardener's deeds, with the wish that it's for.
 pub data Step { deed: Deed, wish: Wish }
@@ -20,14 +21,14 @@ pub type Puzzle {
 pub fn Puzzle.new(village: VillageNumber) -> Puzzle {
   claim result.village == village
 
-  proof nobody_asks_twice()
-  answers = if village == 1 {
-    first_wishes.map(wish => Answer { wish, actions: answer_to(wish.asker) })
-  } else {
-    devise(village)
-  }
-
+  answers = answers_in(village)
   Puzzle { village, wishes: answers.map(answer => answer.wish), way: timetable(answers) }
+}
+
+// A village's wishes in the order of asking, each with the actions that grant it.
+pub fn answers_in(village: VillageNumber) -> List<Answer> {
+  proof nobody_asks_twice()
+  if village == 1 { first_answers } else { devise(village) }
 }
 
 // The old gardener's way, which can't be had until Friday evening.

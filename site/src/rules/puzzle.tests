@@ -1,3 +1,4 @@
+import ./first_village { first_wishes }
 import ./history { History }
 import ./ledger { erasure_count, favors_standing, requests }
 import ./week { Week }

@@ -1,25 +1,9 @@
-import ./fixtures { wish_of }
+import ./fixtures { answer_to, wish_of }
 import ./replay { present_after, replay }
+import ./spot { at }
 
 fn pleases(asker: Str, actions: [Action]) -> Bool {
   wish_of(asker).is_met_in(present_after(1, actions))
-}
-
-expect first_wishes.all(wish => wish.asked < wish.due and not wish.is_met_in(present_after(1, [])))
-expect Set.of(first_wishes.map(wish => wish.asker)).size == first_wishes.size
-
-test "every wish can be granted without undoing an earlier one" {
-  var actions = List<Action>()
-  for i, wish in first_wishes {
-    for action in answer_to(wish.asker) {
-      expect not wish.is_met_in(present_after(1, actions))
-      actions.push(action)
-      present = present_after(1, actions)
-      expect first_wishes[..i].all(earlier => earlier.is_met_in(present))
-    }
-
-    expect wish.is_met_in(present_after(1, actions))
-  }
 }
 
 test "the right thing in the wrong place doesn't count" {

@@ -1,7 +1,8 @@
 // The villagers, and the small things that turn up once they have what they wanted.
 import ../rules/cast
+import ../rules/first_village { first_wishes }
 import ../rules/need { Need }
-import ../rules/wishes { Wish, first_wishes }
+import ../rules/wishes { Wish }
 
 const coats: [Literal] = [
   "#9a62a8", "#e2603c", "#35609c", "#e9b23a", "#2f9a8a", "#4c4a58", "#d45d87",

@@ -1,5 +1,5 @@
+import ../rules/first_village { first_wishes }
 import ../rules/spot { at }
-import ../rules/wishes { first_wishes }
 
 // The news, if the first few requests go from one standing to another.
 fn told(changes: [(Standing, Standing)]) -> List<News> {

@@ -2,14 +2,14 @@
 import random
 import ../rules/action { Action }
 import ../rules/clock { calendar_year }
-import ../rules/devise { devise }
 import ../rules/fate { Change }
 import ../rules/fixtures { deeds_on }
 import ../rules/founding { VillageNumber }
+import ../rules/puzzle { answers_in }
 import ../rules/replay { Outcome, past_after, replay }
 import ../rules/spot { all_spots, at }
 import ../rules/village { Village }
-import ../rules/wishes { Answer, Wish, answer_to, first_wishes }
+import ../rules/wishes { Wish }
 import ./story { describe_event, explain_loss }
 
 // Whether someone who looked at the two pictures and the pins would agree with the sentence.
@@ -106,14 +106,8 @@ fn check_reasons(edit dice: random.Rng, number: VillageNumber, wish: Wish, way: 
 test "whatever is done after an erasure, its reasons are true, and unsaid only if that's all" {
   set_time_limit(120s)
   number: VillageNumber = each(1, 2, 33, 40, 70, 100)
-  answers = if number == 1 {
-    first_wishes.map(wish => Answer { wish, actions: answer_to(wish.asker) })
-  } else {
-    devise(number)
-  }
-
   var dice = random.new(number), way = List<Action>(), count = 0
-  for answer in answers {
+  for answer in answers_in(number) {
     way += answer.actions
     for _ in 0..20 { count += check_reasons(edit dice, number, answer.wish, way) }
   }

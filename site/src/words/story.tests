@@ -1,6 +1,5 @@
-import ../rules/fixtures { wish_of }
+import ../rules/fixtures { answer_to, wish_of }
 import ../rules/spot { at }
-import ../rules/wishes { answer_to }
 
 fn why_last(asker: Str, actions: [Action]) -> Text? {
   sentences = explain_loss(Change(1, actions, actions.size - 1), wish_of(asker))
