@@ -1,4 +1,6 @@
-// Which year the later view shows. After a deed, it runs through the century from the start.
+// After a deed, a ripple takes the later view through the century, and the present only hears of
+// the deed when it gets there. A panel asks `is_traveling` for what moves with the ripple or waits
+// for its end, and reads `requests` and `deeds` for what the present has heard.
 import ../rules/action { Action, Refusal }
 import ../rules/founding { VillageNumber }
 import ../rules/growth { century }
@@ -9,19 +11,22 @@ import ./game
 
 const milliseconds_per_year = 28.0
 
+// The year that the later view shows, counted from the gardener's.
 pub var year = century
-
-// The requests as they stood before the deed that's on its way, which is the last of `deeds`.
-data OldNews { requests: List<Request>, village: VillageNumber, deeds: List<Deed> }
-
-var old_news: OldNews? = none
 
 pub live is_traveling = travel.running
 
-// The present doesn't hear of a deed until its ripple gets there, or the deeds change again. Old
-// requests that outlived their deeds would blame whichever had taken their places.
-live lag: OldNews? = match @old_news {
-  some(news) if game.village_number == news.village and game.deeds == news.deeds => news
+// The requests as they stood before the deed that's on its way, which is the last of `deeds`.
+data Snapshot { requests: List<Request>, village: VillageNumber, deeds: List<Deed> }
+
+var snapshot: Snapshot? = none
+
+// The snapshot, for as long as the present is behind. That's usually the whole ripple. But if
+// another tab changes the deeds, or had changed the week unseen, the present catches up at once
+// while the ripple travels on. Requests that outlived their deeds would blame the wrong ones.
+live lag: Snapshot? = match @snapshot {
+  some(taken)
+    if @is_traveling and game.village_number == taken.village and game.deeds == taken.deeds => taken
   else => none
 }
 
@@ -36,10 +41,10 @@ pub live deeds: List<Deed> = if @lag is none {
 
 // A hidden tab's ripple can wait for ever, and a strike can bring the same deeds back. So once the
 // present has caught up, it mustn't be able to fall behind again.
-task forget_old_news {
-  run while @old_news is not none and @lag is none
+task drop_snapshot {
+  run while @snapshot is not none and @lag is none
 
-  @old_news = none
+  @snapshot = none
 }
 
 pub live village = if @year == century {
@@ -49,20 +54,19 @@ pub live village = if @year == century {
 }
 
 pub fn act(action: Action) -> Refusal? {
-  news = OldNews {
+  before = Snapshot {
     requests: game.requests,
     village: game.village_number,
     deeds: game.deeds + [Deed { action, at: game.now }],
   }
 
   refusal = game.act(action)
-  if refusal is none { travel(news) }
+  if refusal is none { travel(before) }
   refusal
 }
 
 pub fn look_at(chosen: Int) {
   travel.stop()
-  @old_news = none
   @year = chosen
 }
 
@@ -73,16 +77,14 @@ task arrive {
   look_at(century)
 }
 
-action travel(news: OldNews) {
+action travel(before: Snapshot) {
   restart if running
 
-  @old_news = news
+  @snapshot = before
   @year = if Window.matches_media("(prefers-reduced-motion: reduce)") { century } else { 0 }
   start = await Window.next_frame()
   while @year < century {
     now = await Window.next_frame()
     @year = ((now - start) / milliseconds_per_year).to_int_clamped(0, century)
   }
-
-  @old_news = none
 }

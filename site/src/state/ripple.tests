@@ -37,6 +37,14 @@ test "the board lags within the week that the deed was done in, even if the tab 
   expect read(tab, "#journal b").size == 3 and read(tab, "#board .blame") == []
 }
 
+test "another tab's deed brings the board up to date, while the ripple travels on" {
+  (first, second) = (open_paused(), open_paused())
+  garden(first, "Acorn", ["A4"])
+  expect first.count(css(".stale")) == 1 and read(first, ".favors li") == []
+  garden(second, "Apple", ["C8"])
+  expect first.count(css(".stale")) == 1 and read(first, ".favors li") == ["Edith ♥"]
+}
+
 test "a strike brings no news to a tab that was hidden during a ripple" {
   set_time_limit(120s)
   (first, second) = (open_paused(), open_paused())
