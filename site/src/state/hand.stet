@@ -1,5 +1,6 @@
 // What the gardener is holding, and which plot they're looking at.
 import ../rules/action { Action, Refusal }
+import ../rules/growth { century }
 import ../rules/spot { Spot }
 import ../words/tools { Tool }
 import ./game
@@ -28,16 +29,28 @@ task empty_hands {
 task leave_village {
   restart on game.village_number
 
-  @lifted = none
+  let_go()
   @cursor = none
-  @awaits_second_tap = false
+
+  // A tab that missed the move only hears of it as its deed is refused. That starts this task,
+  // which would wipe the message before it could be read.
   if @refusal != :other_village { @refusal = none }
 }
 
-pub fn put_back() {
+fn let_go() {
   @lifted = none
   @awaits_second_tap = false
+}
+
+pub fn put_back() {
+  let_go()
   @refusal = none
+}
+
+// After a strike or a night, the gardener stands empty-handed and sees the present as it now is.
+pub fn take_stock() {
+  ripple.look_at(century)
+  put_back()
 }
 
 pub fn choose(chosen: Tool) {

@@ -2,10 +2,8 @@
 import widgets/dialog
 import widgets/toasts
 import ../rules/founding { VillageNumber }
-import ../rules/growth { century }
 import ./game
 import ./hand
-import ./ripple
 
 pub var is_choosing = false
 pub live is_asking = @is_choosing or relive_day.running or start_over.running or go_to.running
@@ -14,7 +12,7 @@ pub fn set_choosing(is_open: Bool) { @is_choosing = is_open }
 
 pub fn begin_next_day() {
   game.begin_next_day()
-  wake_up()
+  hand.take_stock()
 }
 
 pub action relive_day() {
@@ -27,7 +25,7 @@ pub action relive_day() {
     accept: "Go back",
   ) {
     if game.relive_day(evening) {
-      wake_up()
+      hand.take_stock()
     } else {
       toasts.show("The week has moved on in another tab, so nothing was undone.", kind: :warning)
     }
@@ -44,7 +42,7 @@ pub action start_over() {
     is_destructive: true,
   ) {
     game.start_over()
-    wake_up()
+    hand.take_stock()
   }
 }
 
@@ -59,11 +57,6 @@ pub action go_to(village: VillageNumber) {
     is_destructive: true,
   ) {
     game.go_to(village)
-    wake_up()
+    hand.take_stock()
   }
-}
-
-fn wake_up() {
-  ripple.look_at(century)
-  hand.put_back()
 }

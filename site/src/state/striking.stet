@@ -1,12 +1,10 @@
 // Takes one of today's deeds out of the journal, after asking.
 import widgets/dialog
 import widgets/toasts
-import ../rules/growth { century }
 import ../rules/week { Deed, Hindrance }
 import ../words/strikes { describe_strike, explain_hindrance, strike_question }
 import ./game
 import ./hand
-import ./ripple
 
 // The week may change behind the question, so this keeps the deed itself and its village.
 pub action strike(deed: Deed) {
@@ -24,8 +22,7 @@ pub action strike(deed: Deed) {
     if game.strike(village, deed) is some(hindrance) {
       refuse(hindrance)
     } else {
-      ripple.look_at(century)
-      hand.put_back()
+      hand.take_stock()
       toasts.show(describe_strike(deed))
     }
   }
