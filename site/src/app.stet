@@ -11,9 +11,9 @@ import ./panels/signpost { Signpost }
 import ./panels/timeline { Timeline }
 import ./panels/toolshed { Toolshed }
 import ./rules/week { Week }
+import ./state/dialogs
 import ./state/game
 import ./state/keys
-import ./state/morning
 import ./words/strikes { strike_question }
 
 // No handler forgets deeds without asking first.
@@ -30,6 +30,9 @@ claim before Week.strike(_, _, deed) {
 claim never uses Week.new except [game.start_over, game.go_to, game.week_if_none_is_saved]
 claim never uses Storage.set except [game.change_week]
 
+// The ledger waits for every question, since none can be asked behind its back.
+claim never uses dialog.confirm except [dialogs.ask]
+
 view Page() {
   <main class="light" on.keydown={keys.press(event)}>
     <Masthead/>
@@ -40,8 +43,8 @@ view Page() {
       <div class="workbench"><Toolshed/><Journal/></div>
       <Board/>
     </div>
-    if game.is_reading { <Almanac on.close={game.set_reading(false)}/> }
-    if morning.is_choosing { <Signpost/> }
+    if dialogs.is_almanac_open { <Almanac on.close={dialogs.set_almanac_open(false)}/> }
+    if dialogs.is_signpost_open { <Signpost/> }
     <Crier/>
     <dialog.ConfirmDialog/>
     <tooltips.Tooltips/>

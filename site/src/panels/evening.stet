@@ -6,9 +6,9 @@ import ../rules/founding { village_after }
 import ../rules/ledger { Entry, erasure_count, favors_standing, ledger }
 import ../rules/wishes { Wish }
 import ../scene/people { Portrait }
+import ../state/dialogs
 import ../state/game
 import ../state/morning
-import ../state/striking
 import ../words/deeds { describe_action }
 import ../words/needs { describe_wish }
 import ./board { Blame }
@@ -23,7 +23,7 @@ pub view Evening() {
   live way = game.puzzle.way_at(game.now)
 
   task open_in_turn {
-    await until not morning.is_asking and not striking.strike.running and not game.is_reading
+    await until not dialogs.is_any_open
     @is_open = true
   }
 

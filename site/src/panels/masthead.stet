@@ -1,5 +1,6 @@
 import icons { Icon }
 import ../rules/ledger { favors_standing }
+import ../state/dialogs
 import ../state/game
 import ../state/morning
 import ../state/ripple
@@ -18,11 +19,11 @@ pub view Masthead() {
         class="ghost"
         aria-haspopup="dialog"
         data-tip="Go to another village"
-        on.click={morning.set_choosing(true)}
+        on.click={dialogs.set_signpost_open(true)}
       >
         <Icon name={icons.signpost}/>"Village {game.village_number}"
       </button>
-      <button class="ghost" on.click={game.set_reading(true)}>
+      <button class="ghost" on.click={dialogs.set_almanac_open(true)}>
         <Icon name={icons.book_open}/>"Almanac"
       </button>
       <button class="ghost" on.click={morning.start_over()}>

@@ -1,6 +1,7 @@
 // Asks which village to go to.
 import widgets/dialog
 import ../rules/founding { read_village_number, village_count }
+import ../state/dialogs
 import ../state/game
 import ../state/morning
 
@@ -19,7 +20,7 @@ pub view Signpost() {
   <dialog.Dialog
     class="signpost"
     aria-labelledby="signpost-title"
-    on.close={morning.set_choosing(false)}
+    on.close={dialogs.set_signpost_open(false)}
   >
     <h2 id="signpost-title">"Go to another village"</h2>
     <p>
@@ -39,7 +40,7 @@ pub view Signpost() {
         <p class="danger" role="alert">"Choose a whole number from 1 to {village_count}."</p>
       }
       <footer>
-        <button type="button" on.click={morning.set_choosing(false)}>"Stay here"</button>
+        <button type="button" on.click={dialogs.set_signpost_open(false)}>"Stay here"</button>
         <button class="primary">"Go"</button>
       </footer>
     </form>

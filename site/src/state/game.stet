@@ -8,6 +8,7 @@ import ../rules/ledger
 import ../rules/puzzle { Puzzle }
 import ../rules/replay { past_after, replay }
 import ../rules/week { Deed, Hindrance, Week, actions_of }
+import ./dialogs
 
 fn week_if_none_is_saved() -> Week { Week(1) }
 
@@ -29,11 +30,8 @@ pub live next_caller =
   @puzzle.wishes.map(wish => wish.asked).first_where(time => @now < time < @week.day().dusk())
 
 pub var is_paused = false
-pub var is_reading = false
 
 pub fn toggle_pause() { @is_paused = not @is_paused }
-
-pub fn set_reading(is_open: Bool) { @is_reading = is_open }
 
 fn report_lost_week() {
   toasts.show(
@@ -94,7 +92,7 @@ pub fn go_to(village: VillageNumber) { change_week(it => it = Week(village)) }
 // A minute passes in the village for each second here. The wait starts again whenever the time
 // changes, so that two open windows don't make the clocks run twice as fast.
 task run_clocks {
-  run while not @is_paused and not @is_reading and not @week.is_evening()
+  run while not @is_paused and not dialogs.is_almanac_open and not @week.is_evening()
   restart on @now
 
   loop {

@@ -1,5 +1,6 @@
 import widgets/shortcuts { Command }
 import ../words/tools { Tool }
+import ./dialogs
 import ./game
 import ./hand
 
@@ -19,7 +20,7 @@ pub fn press(event: KeyEvent) {
   match shortcut {
     :choose(tool) => hand.choose(tool)
     :pause => game.toggle_pause()
-    :almanac => game.set_reading(true)
+    :almanac => dialogs.set_almanac_open(true)
     :put_back => hand.put_back()
   }
 }

@@ -1,14 +1,9 @@
 // The four ways to come to a new morning.
-import widgets/dialog
 import widgets/toasts
 import ../rules/founding { VillageNumber }
+import ./dialogs
 import ./game
 import ./hand
-
-pub var is_choosing = false
-pub live is_asking = @is_choosing or relive_day.running or start_over.running or go_to.running
-
-pub fn set_choosing(is_open: Bool) { @is_choosing = is_open }
 
 pub fn begin_next_day() {
   game.begin_next_day()
@@ -19,7 +14,7 @@ pub action relive_day() {
   skip if running
 
   evening = copy game.week
-  if await dialog.confirm(
+  if await dialogs.ask(
     "Go back to this morning?",
     detail: "Today’s deeds will never have been done.",
     accept: "Go back",
@@ -35,7 +30,7 @@ pub action relive_day() {
 pub action start_over() {
   skip if running
 
-  if await dialog.confirm(
+  if await dialogs.ask(
     "Start the week over?",
     detail: "All of your deeds will be lost.",
     accept: "Back to Monday",
@@ -49,8 +44,8 @@ pub action start_over() {
 pub action go_to(village: VillageNumber) {
   skip if running
 
-  @is_choosing = false
-  if await dialog.confirm(
+  dialogs.set_signpost_open(false)
+  if await dialogs.ask(
     "Begin a new week in village {village}?",
     detail: "All of your deeds will be lost.",
     accept: "Go to village {village}",

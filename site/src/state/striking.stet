@@ -1,8 +1,8 @@
 // Takes one of today's deeds out of the journal, after asking.
-import widgets/dialog
 import widgets/toasts
 import ../rules/week { Deed, Hindrance }
 import ../words/strikes { describe_strike, explain_hindrance, strike_question }
+import ./dialogs
 import ./game
 import ./hand
 
@@ -13,7 +13,7 @@ pub action strike(deed: Deed) {
   village = copy game.village_number
   if game.week.hindrance(village, deed) is some(hindrance) {
     refuse(hindrance)
-  } else if await dialog.confirm(
+  } else if await dialogs.ask(
     strike_question(deed),
     detail: "It will never have been done, but the hour that it took isn’t given back.",
     accept: "Strike it out",
