@@ -41,7 +41,6 @@ h3 { margin: 0; font: 700 0.95rem/1.4 var(--font-sans) }
 }
 
 .hint summary { width: fit-content; margin: 0; padding: 0; min-height: 0; font-weight: inherit }
-.blame strong { color: var(--bad) }
 
 .quiet {
   padding: 1.2rem;

@@ -1,17 +1,14 @@
 // The village's notice board: what people are waiting for, and the favors done so far.
 import ../rules/clock { clock_text, day_of, hour }
-import ../rules/fate { Change }
 import ../rules/ledger { Request }
-import ../rules/week { Deed, actions_of }
 import ../rules/wishes { Wish }
 import ../scene/markers { mood }
 import ../scene/people { Portrait }
 import ../state/game
 import ../state/ripple
 import ../state/spotlight
-import ../words/deeds { describe_action }
 import ../words/needs { describe_wish, hint }
-import ../words/story { explain_loss }
+import ./blame { Blame }
 
 pub view Board() {
   // Erased favors have no deadline, so they go below the wishes that do.
@@ -89,24 +86,5 @@ view Hint(wish: Wish) {
     <p class="hint">{hint(wish.need)}</p>
   } else {
     <details class="hint"><summary>"Hint"</summary>{hint(wish.need)}</details>
-  }
-}
-
-// Names the deed that erased a favor, and says what the thing lacks once all of `deeds` are done.
-pub view Blame(wish: Wish, deed: Int, deeds: List<Deed>) {
-  live culprit = deeds.get(deed)
-  live reason = if @culprit is none {
-    ""
-  } else {
-    explain_loss(Change(game.village_number, actions_of(deeds), deed), wish).join(" ")
-  }
-
-  if @culprit is some(culprit) {
-    when = "{day_of(culprit.at).title} at {clock_text(culprit.at)}"
-    <p class="blame">
-      "Erased on {when}, when you "
-      <strong>{describe_action(culprit.action)}</strong>
-      ". {@reason}"
-    </p>
   }
 }

@@ -1,7 +1,7 @@
 // The evening's ledger, and the ways on from it.
 import icons { Icon }
 import widgets/dialog
-import ../rules/clock { Day, clock_text }
+import ../rules/clock { Day }
 import ../rules/founding { village_after }
 import ../rules/ledger { Entry, erasure_count, favors_standing, ledger }
 import ../rules/wishes { Wish }
@@ -9,9 +9,9 @@ import ../scene/people { Portrait }
 import ../state/dialogs
 import ../state/game
 import ../state/morning
-import ../words/deeds { describe_action }
+import ../words/accounts { describe_entry, verdict }
 import ../words/needs { describe_wish }
-import ./board { Blame }
+import ./blame { Blame }
 import ./way { Way }
 
 // The ledger opens by itself once no other dialog is open, and can be put down to look at the
@@ -100,40 +100,19 @@ view Entries(entries: [Entry]) {
 }
 
 view Account(entry: Entry) {
-  time = clock_text(entry.at)
-
-  match entry.cause {
-    :already_there => <p>"It was there before they asked."</p>
-    :too_late => <p>"They waited until {time}."</p>
-    :deed(deed, :erased) => {
-      if stands(entry.wish) { <span class="badge success">"since restored"</span> }
-      // A ledger is a record, so it keeps the reasons of that moment.
-      <Blame wish={entry.wish} deed={deed} deeds={game.deeds.filter(done => done.at <= entry.at)}/>
-    }
-    :deed(deed, effect) => {
-      action = game.actions.get(deed) else return
-      <p>
-        "{if effect == :restored { "Restored" } else { "Granted" }} at {time}, when you {describe_action(action)}."
-      </p>
-    }
+  if entry.cause is :deed(deed, :erased) {
+    if stands(entry.wish) { <span class="badge success">"since restored"</span> }
+    // A ledger is a record, so it keeps the reasons of that moment.
+    <Blame wish={entry.wish} deed={deed} deeds={game.deeds.filter(done => done.at <= entry.at)}/>
+  } else if describe_entry(entry, game.actions) is some(account) {
+    <p>{account}</p>
   }
 }
 
 fn stands(wish: Wish) -> Bool { game.history.standing(wish, game.now) == :granted }
 
 view Verdict() {
-  erasures = erasure_count(game.history)
+  disappointed = game.puzzle.wishes.size - favors_standing(game.requests)
 
-  <p id="verdict">
-    {reputation(game.puzzle.wishes.size - favors_standing(game.requests), erasures)}
-    " You erased {erasures.with_noun("favor", "favors")} along the way."
-  </p>
-}
-
-table reputation(disappointed: Int, erasures: Int) -> Str {
-  0      | 0 => "The week is over, and everyone agrees that the village has simply always been perfect."
-  0      | _ => "The week is over, and every wish stands. A few people have the oddest dreams."
-  1..=4  | _ => "The week is over. Under the trees, they drink to whoever planted all this."
-  5..=10 | _ => "The week is over. They say that the old gardener meant well."
-  _      | _ => "The week is over. They say that the old gardener was no help to anyone."
+  <p id="verdict">{verdict(disappointed, erasure_count(game.history))}</p>
 }

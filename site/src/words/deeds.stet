@@ -1,7 +1,9 @@
 // How the page speaks of the gardener's work, and of the plots where it's done.
 import ../rules/action { Action, Refusal }
+import ../rules/clock { clock_text, day_of }
 import ../rules/tree { Species }
 import ../rules/village { Plot }
+import ../rules/week { Deed }
 
 table seed(species: Species) -> Str {
   :oak    => "an acorn"
@@ -20,6 +22,8 @@ pub fn describe_action(action: Action) -> Text {
     :move_stone(from, to) => "moved a stone from {from.name()} to {to.name()}"
   }
 }
+
+pub fn when(deed: Deed) -> Text { "on {day_of(deed.at).title} at {clock_text(deed.at)}" }
 
 pub table explain_refusal(refusal: Refusal) -> Str {
   :built_on       => "Something is built there."

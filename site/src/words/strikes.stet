@@ -1,7 +1,7 @@
 // How the page speaks of striking a deed from the journal.
-import ../rules/clock { clock_text, day_of }
+import ../rules/clock { clock_text }
 import ../rules/week { Deed, Hindrance }
-import ./deeds { describe_action }
+import ./deeds { describe_action, when }
 
 pub fn strike_question(deed: Deed) -> Text {
   claim result.contains(describe_action(deed.action)) and result.contains(clock_text(deed.at))
@@ -12,8 +12,6 @@ pub fn strike_question(deed: Deed) -> Text {
 pub fn describe_strike(deed: Deed) -> Text {
   "Struck out: you never {describe_action(deed.action)} {when(deed)}."
 }
-
-fn when(deed: Deed) -> Text { "on {day_of(deed.at).title} at {clock_text(deed.at)}" }
 
 pub fn explain_hindrance(hindrance: Hindrance) -> Text {
   match hindrance {
