@@ -1,10 +1,11 @@
 // All of the village's laws, so that any accident can be understood afterward.
 import widgets/dialog
 import widgets/shortcuts
-import ../rules/growth { falling_age, seeding_age, years_standing_dead, years_to_die }
+import ../rules/growth { years_standing_dead, years_to_die }
 import ../rules/tree { Species, Tree }
 import ../scene/plants { LivingTree }
 import ../state/keys
+import ../words/tools { habits }
 
 pub view Almanac(on.close) {
   <dialog.Dialog class="almanac" aria-labelledby="almanac-title" on.close={on.close()}>
@@ -67,13 +68,4 @@ view Plate(species: Species) {
     </svg>
     <figcaption><b>{species.name}</b>{habits(species)}</figcaption>
   </figure>
-}
-
-fn habits(species: Species) -> Text {
-  match species {
-    :oak => "Slow, and needs dry ground. At {seeding_age}, a jay plants its acorn two plots downhill, if that’s bare grass."
-    :poplar => "The fastest and tallest. At {falling_age} it falls downwind, and crushes any tree on the next two plots."
-    :willow => "Needs damp ground. It outgrows a young oak, but the oak wins in the end."
-    :apple => "Grows in any soil, but only in the sun. Wild, it’s all blossom. Pruned, it fruits."
-  }
 }

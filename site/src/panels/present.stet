@@ -1,6 +1,6 @@
 // The later view, which shows the present or any year on the way to it.
 import ../rules/clock { calendar_year }
-import ../rules/growth { Event, Happening, century }
+import ../rules/growth { Event, century }
 import ../scene/diorama { Diorama }
 import ../scene/markers { Cursor, Label }
 import ../scene/rings { Rings }
@@ -10,6 +10,7 @@ import ../state/hand
 import ../state/ripple
 import ../state/spotlight
 import ../words/deeds { describe_plot }
+import ../words/story { headline }
 
 const years_in_the_news = 22
 
@@ -47,16 +48,3 @@ pub view Present() {
 }
 
 fn is_recent(event: Event, year: Int) -> Bool { 0 <= year - event.year < years_in_the_news }
-
-fn headline(what: Happening) -> Text {
-  match what {
-    :sprouted(_) => "a jay’s acorn"
-    :died(:shade(_, _)) => "shaded out"
-    :died(:wet_roots) => "too wet"
-    :died(:thirst) => "too dry"
-    :fell(:log) => "blown down"
-    :fell(:hit(landmark)) => "no log: hit the {landmark.name}"
-    :fell(:outside) => "no log: fell outside"
-    :crushed(_) => "crushed"
-  }
-}

@@ -3,7 +3,7 @@ import ../rules/action { Action }
 import ../rules/clock { calendar_year }
 import ../rules/fate { Change, Fate }
 import ../rules/founding { VillageNumber }
-import ../rules/growth { Event }
+import ../rules/growth { Event, Happening }
 import ../rules/loss { Reason, reasons }
 import ../rules/replay { replay }
 import ../rules/spot { Spot }
@@ -29,6 +29,20 @@ fn predicate(event: Event) -> Text {
     :fell(:hit(landmark)) => "blew down and left no log, since it hit the {landmark.name}"
     :fell(:outside) => "blew down and left no log, since it fell out of the village"
     :crushed(poplar) => "was crushed by the poplar from {poplar.name()}"
+  }
+}
+
+// The few words that label an event in the later view.
+pub fn headline(what: Happening) -> Text {
+  match what {
+    :sprouted(_) => "a jay’s acorn"
+    :died(:shade(_, _)) => "shaded out"
+    :died(:wet_roots) => "too wet"
+    :died(:thirst) => "too dry"
+    :fell(:log) => "blown down"
+    :fell(:hit(landmark)) => "no log: hit the {landmark.name}"
+    :fell(:outside) => "no log: fell outside"
+    :crushed(_) => "crushed"
   }
 }
 

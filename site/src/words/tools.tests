@@ -1,0 +1,1 @@
+expect advice(:poplar).contains("At 80 it falls across two plots")
