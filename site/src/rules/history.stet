@@ -8,7 +8,7 @@ import ./week { Deed, actions_of }
 import ./wishes { Wish }
 
 // The present as it was when only the first `count` deeds had been done.
-fn present_with(number: VillageNumber, deeds: [Deed], count: Int) -> Village {
+pub fn present_with(number: VillageNumber, deeds: [Deed], count: Int) -> Village {
   present_after(number, actions_of(deeds[..count]))
 }
 
@@ -156,64 +156,4 @@ pub fn History.was_foreseen(self, wish: Wish) -> Bool {
   claim result == @existed_when_asked(wish)
 
   wish.is_met_in(@presents[@done_before(wish.asked)])
-}
-
-// Whether `after` is this history with the deed at one place struck out. It isn't proved that
-// growth never panics, so this also says that the presents until then could be worked out.
-pub spec fn History.loses(self, place: Int, after: History) -> Bool {
-  0 <= place < @deeds.size
-    and after.puzzle == @puzzle
-    and after.deeds == @deeds[..place] + @deeds[place + 1..]
-    and every count in 0..=place { present_with(@puzzle.village, @deeds, count) returns _ }
-}
-
-proof fn earlier_presents_stand(
-  before: History,
-  after: History,
-  place: Int,
-  wish: Wish,
-  count: Int,
-) {
-  require before.loses(place, after) and 0 <= count <= place
-  claim before.existed(wish, count) == after.existed(wish, count)
-}
-
-// A strike changes nothing that had happened to a wish before the struck deed began.
-pub proof fn earlier_times_stand(
-  before: History,
-  after: History,
-  place: Int,
-  wish: Wish,
-  time: Time,
-) {
-  require before.loses(place, after) and time < before.deeds[place].at
-  claim if wish.asked <= time {
-    before.existed_when_asked(wish) == after.existed_when_asked(wish)
-  }
-
-  claim if wish.asked <= wish.due <= time {
-    before.came_in_time(wish, before.deeds.size) == after.came_in_time(wish, after.deeds.size)
-  }
-
-  prove every count in 0..=place { before.existed(wish, count) == after.existed(wish, count) }
-
-  prove every i, deed in before.deeds {
-    if i >= place { deed.at > time }
-  }
-}
-
-pub proof fn earlier_effects_stand(
-  before: History,
-  after: History,
-  place: Int,
-  wish: Wish,
-  deed: Int,
-  effect: Effect,
-) {
-  require before.loses(place, after) and 0 <= deed < place
-  claim before.had_effect(deed, wish, effect) == after.had_effect(deed, wish, effect)
-
-  prove every count in 0..=place { before.existed(wish, count) == after.existed(wish, count) } by {
-    earlier_presents_stand(before, after, place, wish, count)
-  }
 }

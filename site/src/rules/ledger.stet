@@ -1,6 +1,6 @@
 // The lists that the page shows: the one that's read out each evening, and the requests so far.
 import ./clock { Day, Time, day_of }
-import ./history { Effect, History, Standing, earlier_effects_stand, earlier_times_stand }
+import ./history { Effect, History, Standing }
 import ./wishes { Wish }
 
 pub type Cause = deed(Int, Effect) | already_there | too_late
@@ -23,7 +23,7 @@ spec fn Entry.is_true(self, history: History) -> Bool {
   }
 }
 
-spec fn Entry.is_true_on(self, day: Day, history: History) -> Bool {
+pub spec fn Entry.is_true_on(self, day: Day, history: History) -> Bool {
   @is_true(history) and day_of(@at) == day
 }
 
@@ -145,27 +145,4 @@ pub fn erasure_count(history: History) -> Int {
   }
 
   count
-}
-
-// A day's ledger is settled at its dusk, so striking a later day's deed never changes it.
-pub proof fn ledger_is_settled(
-  before: History,
-  after: History,
-  place: Int,
-  day: Day,
-  entry: Entry,
-) {
-  require before.loses(place, after) and before.deeds[place].at > day.dusk()
-  claim ledger(before, day).has(entry) == ledger(after, day).has(entry)
-
-  earlier_times_stand(before, after, place, entry.wish, day.dusk())
-  if entry.cause is :deed(deed, effect) and 0 <= deed < place {
-    earlier_effects_stand(before, after, place, entry.wish, deed, effect)
-  }
-
-  prove every i, deed in after.deeds {
-    if i >= place { deed.at > day.dusk() }
-  }
-
-  prove entry.is_true_on(day, before) == entry.is_true_on(day, after)
 }
