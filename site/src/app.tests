@@ -1,6 +1,8 @@
 import json
 import test_tabs { css, open_tab, wait }
-import ./player { garden, open_paused, read, store_week, stored_week, strike_line }
+import ./player {
+  garden, garden_and_watch, open_paused, read, store_week, stored_week, strike_line,
+}
 import ./rules/action { Action }
 import ./rules/founding { VillageNumber }
 import ./rules/spot { all_spots, at }
@@ -15,6 +17,25 @@ test "the same village appears twice, a century apart" {
   expect tab.count(css("#past .species-oak")) == 1 and tab.count(css("#present .species-oak")) == 3
   expect tab.count(css("#past .species-poplar")) == 1
   expect tab.count(css("#present .species-poplar")) == 0
+}
+
+test "README.md's first wish is granted, erased and brought back as it says" {
+  tab = open_tab("/")
+  tab.click("Pause")
+  expect read(tab, "#village, #past .clock p") == ["Village 1", "Monday 08:00"]
+  expect read(tab, "#board h3") == ["Edith: shade at B3"]
+  tab.hover(css("#plot-A4"))
+  expect read(tab, "#past .label") == ["A4 · grass"]
+  tab.click(css("#plot-A4"))
+  expect read(tab, "#journal b") == ["You planted an acorn at A4."]
+  wait(3s)
+  expect tab.is_visible("Edith has shade, and always did.")
+  expect read(tab, "#score") == ["♥ 1 of 15 wishes"]
+  garden_and_watch(tab, "Fell", ["A4"])
+  expect read(tab, "#board .blame")
+    == ["Erased on Monday at 09:00, when you felled the tree at A4."]
+  strike_line(tab, 1)
+  expect read(tab, "#score") == ["♥ 1 of 15 wishes"]
 }
 
 test "both clocks run, except while the game is paused or out of sight" {
