@@ -47,7 +47,7 @@ pub fn put_back() {
   @refusal = none
 }
 
-// After a strike or a night, the gardener stands empty-handed and sees the present as it now is.
+// After a strike or on a new morning, the gardener is empty-handed and sees the present as it is.
 pub fn take_stock() {
   ripple.look_at(century)
   put_back()
